@@ -1,0 +1,105 @@
+// Splits text into words. Documents and phrases both go through here, so they always agree on what
+// a word is. Saved segments depend on these rules: changing them needs a new index format.
+import unicode
+
+// The bytes of a text that one word takes up.
+pub data Span { start: Size, end: Size }
+
+// The part that a character plays in a word.
+type Role =
+  | letter    // begins or continues a word
+  | whole     // is a word by itself, since its script puts no spaces between words
+  | attached  // continues a word but can't begin one, as an accent or a soft hyphen does
+  | separator
+
+const ascii_letters = ascii_set_where(c => c is 'a'..='z' | 'A'..='Z' | '0'..='9')
+
+fn role_of(c: Char) -> Role {
+  match c {
+    '\u{200b}' => return :separator           // The zero-width space.
+    '\u{30fc}' | '\u{ff70}' => return :whole  // Japanese long vowels, which have no script.
+    // Half-width voicing marks, which count as letters.
+    '\u{ff9e}' | '\u{ff9f}' => return :attached
+    else => {}
+  }
+
+  if unicode.is_default_ignorable(c) { return :attached }
+  match unicode.category(c).label[0] {
+    'L' | 'N' => if is_unspaced(unicode.script(c)) { :whole } else { :letter }
+    'M' => :attached
+    else => :separator
+  }
+}
+
+fn is_unspaced(script: unicode.Script) -> Bool {
+  script is :han | :hiragana | :katakana | :thai | :lao | :khmer | :myanmar
+}
+
+// Returns the role and the size of the character that starts at `at`.
+inline fn role_at(text: [u8], at: Size) -> (Role, Size) {
+  byte = text[at]
+  if byte < 0x80 {
+    return (if ascii_letters.has(byte) { :letter } else { :separator }, 1)
+  }
+
+  (c, size) = text.decode_char(at) else panic("a word starts and ends between characters")
+  (role_of(c), size)
+}
+
+// Returns the first word that starts at `from` or later.
+pub inline fn next(text: Str, from: Size) -> Span? {
+  var start = from
+  while start < text.size {
+    (role, size) = role_at(text, start)
+    if role is :letter | :whole {
+      return Span { start, end: end_of_word(text, start + size, role) }
+    }
+
+    start += size
+  }
+
+  none
+}
+
+inline fn end_of_word(text: [u8], from: Size, first: Role) -> Size {
+  var end = from
+  while end < text.size {
+    (role, size) = role_at(text, end)
+    if not (role is :attached or (role is :letter and first is :letter)) { break }
+    end += size
+  }
+
+  end
+}
+
+// Calls `visit` with each word as the index spells it: in lower case, and in one Unicode form.
+pub fn each(text: Str, visit: fn([u8])) {
+  var at: Size = 0, spelling = List<u8>()
+  while next(text, at) is some(span) {
+    spelling.clear()
+    word = text.bytes[span.start..span.end]
+    if word.is_ascii() {
+      for byte in word { spelling.push(byte.lower_ascii()) }
+    } else {
+      spelling.extend(fold(text[span.start..span.end]))
+    }
+
+    visit(spelling)
+    at = span.end
+  }
+}
+
+fn fold(word: Str) -> Text {
+  var visible = ""
+  for c in word.chars {
+    if not unicode.is_default_ignorable(c) { visible.push_char(c) }
+  }
+
+  unicode.nfkc(unicode.fold_full(unicode.nfkc(visible)))
+}
+
+pub fn list(text: Str) -> List<List<u8>> {
+  var all = List<List<u8>>()
+  each(text, word => all.push(copy word))
+  all
+}

@@ -1,0 +1,30 @@
+fn joined(text: Str) -> Text { list(text).map(word => word.utf8_lossy()).join("|") }
+
+test "case and punctuation don't count" {
+  expect joined("A heat-sink,\n(FIG. 3b).") == "a|heat|sink|fig|3b"
+  expect joined(" ... ") == ""
+  expect joined("one—two\u{a0}three\u{200b}four") == "one|two|three|four"
+}
+
+test "the ways to type a word are one word" {
+  expect joined("ﬁlter H₂O Straße ＬＥＤ") == "filter|h2o|strasse|led"
+  expect joined("5 \u{b5}m") == joined("5 \u{3bc}m")
+  expect joined("cafe\u{301}") == joined("CAF\u{c9}")
+  expect joined("semi\u{ad}conductor") == "semiconductor"
+}
+
+test "accents count" { expect joined("résumé") != joined("resume") }
+
+test "in a script without spaces, each character is a word" {
+  expect joined("LED半導体x") == "led|半|導|体|x"
+  expect joined("ﾃﾞｰﾀ") == joined("データ")
+}
+
+// A segment's keys end a word with a zero byte, and a merge takes the empty word for "none yet".
+test "no word is empty or has a control byte" (text: Text) {
+  for word in list(text) { expect not word.is_empty() and word.all(byte => byte >= ' ') }
+}
+
+test "a space keeps two texts' words apart" (first: Text, second: Text) {
+  expect list("{first} {second}") == list(first) + list(second)
+}
