@@ -11,7 +11,7 @@ test "a segment lists where every word occurs" (texts: List<List<Word>>, block_s
     for document, text in texts {
       if not text.has(word) { continue }
       expect postings.word() == word.name.bytes and postings.document() == document
-      segment.decode_positions(postings.positions(), edit positions)
+      postings.read_positions(edit positions)
       expect positions.size == text.count(other => other == word)
       expect positions.is_sorted() and positions.all(position => text[position - 1] == word)
       postings.next()

@@ -124,15 +124,6 @@ pub inline fn Posting.positions(self, chunk: [u8]) -> [u8] {
   chunk[@start..@next - 1]
 }
 
-pub fn decode_positions(encoded: [u8], edit positions: List<Size>) {
-  positions.clear()
-  var at = 0, position: Size = 0
-  while at < encoded.size {
-    position += read_size(encoded, edit at)
-    positions.push(position)
-  }
-}
-
 // Goes through a segment's postings, in order of word and then of document.
 pub type Postings { cursor: tree.Cursor, posting: Posting = Posting {} }
 
@@ -166,6 +157,16 @@ pub inline fn Postings.word(self) -> [u8]? {
 
 pub inline fn Postings.document(self) -> Size { @posting.document }
 pub inline fn Postings.positions(self) -> [u8] { @posting.positions(@cursor.value()) }
+
+pub fn Postings.read_positions(self, edit into: List<Size>) {
+  encoded = @positions()
+  into.clear()
+  var at = 0, position: Size = 0
+  while at < encoded.size {
+    position += read_size(encoded, edit at)
+    into.push(position)
+  }
+}
 
 pub inline fn Postings.next(edit self) {
   if @posting.advance(@cursor.value()) { return }

@@ -47,8 +47,7 @@ pub fn Writer.new(
 
 // Adds an entry, whose key has to come after all the earlier ones.
 pub fn Writer.add(edit self, key: [u8], value: [u8]) {
-  require @draft.open[0].last_key[..] < key
-
+  if key <= @draft.open[0].last_key[..] { panic("a tree's keys are added in rising order") }
   @add_at(0, key, value)
   if @buffer.size >= buffer_size { @flush() }
 }

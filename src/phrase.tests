@@ -1,0 +1,44 @@
+import system { FakeDisk }
+import ./samples { Word, segment_of, text_of }
+import ./words
+
+with Fs, Disk, FileInfo, FileControl = FakeDisk.new()
+
+fn matches(texts: [List<Word>], sought: [Word], block_size: u8 = 0) -> List<(Size, List<Size>)> {
+  var found = List<(Size, List<Size>)>()
+  written = segment_of(texts, block_size)
+  each_match(
+    written,
+    words.list(text_of(sought)),
+    _ => true,
+    (document, take at) => { found.push((document, at)) },
+  )
+
+  found
+}
+
+test "a phrase doesn't skip a word, change order or run into the next document" {
+  expect matches([[:a, :ab, :b], [:b, :a], [:b]], [:a, :b]) == []
+}
+
+test "matches may overlap" { expect matches([[:a, :a, :a]], [:a, :a]) == [(0, [1, 2])] }
+
+test "agrees with a scan of the texts" (
+  texts: List<List<Word>>,
+  three: [Word; 3],
+  size: u8,
+  block_size: u8,
+) {
+  sought = three[..1 + size % 3]
+  var expected = List<(Size, List<Size>)>()
+  for document, text in texts {
+    var at = List<Size>()
+    for i in 0..text.size {
+      if text[i..].starts_with(sought) { at.push(i + 1) }
+    }
+
+    if not at.is_empty() { expected.push((document, at)) }
+  }
+
+  expect matches(texts, sought, block_size) == expected
+}
