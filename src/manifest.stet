@@ -1,0 +1,114 @@
+// The manifest says which segments make up the index, and which of their documents no longer count.
+// Segments never change, so saving a new manifest is what commits a change. This module decides
+// what each change does to the manifest, and touches no file.
+import bytes { Bytes }
+import crc
+import ./document_set { DocumentSet }
+import ./tree
+
+// `dead` has the documents that have been replaced or withdrawn. The others are live.
+pub data Segment { root: tree.Root, documents: Size, dead: DocumentSet }
+
+pub fn Segment.is_live(self, document: Size) -> Bool {
+  document < @documents and not @dead.has(document)
+}
+
+pub fn Segment.live_count(self) -> Size { @documents - @dead.size() }
+
+// Where one text of a document is stored.
+pub data Place { segment: Size, document: Size }
+
+pub type Manifest {
+  pub readonly segments: Map<Size, Segment> = Map(),
+  pub readonly next_number: Size = 1,
+}
+  // A number is never used twice, so a search that has an older manifest can't open a wrong file.
+  claim every number, _ in @segments { number < @next_number }
+  claim every method { revives_nothing(old self, self) }
+
+pub Manifest is Bytes { is_saved = true }
+
+spec fn revives_nothing(before: Manifest, after: Manifest) -> Bool {
+  every place: Place {
+    if before.segments.has(place.segment) and after.is_live(place) { before.is_live(place) }
+  }
+}
+
+pub fn Manifest.new() -> Manifest { Manifest {} }
+
+pub fn Manifest.is_live(self, place: Place) -> Bool {
+  @segments.get(place.segment) is some(segment) and segment.is_live(place.document)
+}
+
+// Adds a batch, whose documents have these ids, as the segment `next_number`. `replaced` has the
+// places of those ids' earlier texts.
+pub fn Manifest.add_batch(edit self, root: tree.Root, ids: [Text], replaced: [Place]) {
+  // Of the batch's texts for an id, just the last is live.
+  claim every document in 0..ids.size {
+    @is_live(Place { segment: old @next_number, document }) == not comes_again(ids, document)
+  }
+
+  // The replaced texts are dead, and no others have died.
+  claim every place: Place {
+    if place.segment != old @next_number {
+      @is_live(place) == ((old self).is_live(place) and not replaced.has(place))
+    }
+  }
+
+  @retire(replaced)
+  @segments[@next_number] = Segment { root, documents: ids.size, dead: dead_on_arrival(ids) }
+  @next_number += 1
+}
+
+fn dead_on_arrival(ids: [Text]) -> DocumentSet {
+  claim every document in 0..ids.size { result.has(document) == comes_again(ids, document) }
+
+  var dead = DocumentSet(), later = Set<Text>()
+  for at, id in reverse ids {
+    invariant every other: Text {
+      later.has(other) == any i in at..ids.size { ids[i] == other }
+    }
+
+    invariant every document in 0..at { not dead.has(document) }
+    invariant every document in at..ids.size { dead.has(document) == comes_again(ids, document) }
+
+    if not later.add(id) { dead.add(at) }
+  }
+
+  dead
+}
+
+spec fn comes_again(ids: [Text], document: Size) -> Bool {
+  document < ids.size and any later in document + 1..ids.size { ids[later] == ids[document] }
+}
+
+fn Manifest.retire(edit self, places: [Place]) {
+  claim every place: Place {
+    @is_live(place) == ((old self).is_live(place) and not places.has(place))
+  }
+
+  for done, place in places {
+    invariant every other: Place {
+      @is_live(other) == ((old self).is_live(other) and not places[..done].has(other))
+    }
+
+    edit segment = @segments.get(place.segment) else panic("a place is in a listed segment")
+    segment.dead.add(place.document)
+  }
+}
+
+// The number here covers the segments' layout and the rules for words too.
+const header = "patents index 1\n"
+
+pub fn Manifest.encode(self) -> List<u8> {
+  body = bytes.encode(self)
+  concat([header, crc.crc32c(0, body).le_bytes(), body])
+}
+
+// Returns none if the bytes are damaged.
+pub fn decode(saved: [u8]) -> Manifest? {
+  rest = try saved.strip_prefix(header)
+  checksum = try rest.le32(0)
+  if crc.crc32c(0, rest[4..]) != checksum { return none }
+  bytes.try_decode<Manifest>(rest[4..])
+}
