@@ -9,8 +9,10 @@ import ./tree
 
 pub data BadLine { number: Int, problem: Text }
 
-// How many ids a batch brought in, and how many it gave a new text.
-pub data Added { new: Size = 0, amended: Size = 0 }
+pub data UnknownId { id: Text }
+
+// How many ids a batch brought in, how many it gave a new text, and those that it was too late for.
+pub data Added { new: Size = 0, amended: Size = 0, withdrawn: List<Text> = [] }
 
 // Commits a batch that has a JSON document on each line, or none of it if a line is wrong.
 pub fn add(index: Path, take input: io.Reader) -> Added {
@@ -50,7 +52,21 @@ fn commit(index: Path, staged: Path, written: Batch) -> Added {
     replaced = live_places(index, latest, ids).values()
     io.rename(staged, store.segment_path(index, latest.next_number))
     latest.add_batch(written.root, written.ids, replaced)
-    Added { new: ids.size - replaced.size, amended: replaced.size }
+    withdrawn = ids.filter(id => latest.withdrawn.has(id))
+    Added { new: ids.size - replaced.size - withdrawn.size, amended: replaced.size, withdrawn }
+  })
+}
+
+// Withdraws all of the documents, or none. An id that was never filed is refused, since it's most
+// likely mistyped, and a withdrawal is final.
+pub fn withdraw(index: Path, ids: [Text]) {
+  store.change(index, (edit latest) => {
+    places = live_places(index, latest, ids.sorted())
+    for id in ids {
+      if not places.has(id) and not latest.withdrawn.has(id) { fail UnknownId { id } }
+    }
+
+    latest.withdraw(ids, places.values())
   })
 }
 

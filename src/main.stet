@@ -5,7 +5,7 @@ import cli
 import io
 import system
 import ./damage { Damaged }
-import ./filing { BadLine }
+import ./filing { BadLine, UnknownId }
 import ./phrase { Phrase }
 import ./search
 import ./store { FolderProblem }
@@ -17,7 +17,10 @@ data Options { index: cli.File, command: Command }
 type Command =
   | create                     // make an empty index
   | add(file: cli.FileOrDash)  // add or amend documents, one {"id": …, "text": …} on each line
+  | withdraw(ids: Ids)         // take documents out for good
   | search(phrase: Text)       // list the documents that have a phrase
+
+type Ids = List<Text> where it.size > 0
 
 Options is cli.Cli { index as "INDEX", command as "COMMAND" }
 
@@ -26,10 +29,13 @@ data NoWords {}
 const nothing_found: u8 = 1
 const trouble: u8 = 2
 
-fn run_add(index: Path, file: Path?) -> u8 {
+fn run_add(index: Path, file: Path?) {
   added = filing.add(index, io.reader_or_stdin(file))
+  for id in added.withdrawn {
+    io.print_error("patents: left out {id}, which was withdrawn")
+  }
+
   Console.print("{added.new} new, {added.amended} amended")
-  0
 }
 
 fn run_search(index: Path, text: Str) -> u8 {
@@ -42,13 +48,13 @@ fn run_search(index: Path, text: Str) -> u8 {
 fn run(index: Path, command: Command) -> u8 {
   if command is not :create { store.require_index(index) }
   match command {
-    :create => {
-      store.create(index)
-      0
-    }
+    :create => store.create(index)
     :add(file) => run_add(index, file.path())
-    :search(text) => run_search(index, text)
+    :withdraw(ids) => filing.withdraw(index, ids)
+    :search(text) => return run_search(index, text)
   }
+
+  0
 }
 
 fn main() -> u8 {
@@ -61,6 +67,7 @@ fn main() -> u8 {
       FolderProblem(:not_an_index) => "{name} isn't an index. To make one, use `create`"
       FolderProblem(:not_empty) => "{name} already has files in it, and no manifest"
       BadLine(line) => "line {line.number}: {line.problem}. Nothing was added"
+      UnknownId(unknown) => "{unknown.id} was never filed. Nothing was withdrawn"
       NoWords(_) => "the phrase has no words in it"
     }
 

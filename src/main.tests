@@ -1,4 +1,4 @@
-import server/scenarios { remove_file, run_command, write_file }
+import server/scenarios { CommandResult, remove_file, run_command, write_file }
 import ./commands { add, found, lines_of, ok, refusal }
 
 fn with_index(scene: fn()) {
@@ -24,6 +24,30 @@ test "only the latest text matches" with scenarios {
     add([("US1", "red gear"), ("US2", "red gear")])
     expect add([("US1", "green gear"), ("US1", "blue gear")]) == "0 new, 1 amended\n"
     expect found("red") == "US2\t1\n" and found("green") == "" and found("blue") == "US1\t1\n"
+  })
+}
+
+test "a withdrawn document doesn't return, even if it's filed again" with scenarios {
+  with_index(() => {
+    add([("US1", "gear"), ("US2", "gear"), ("US3", "gear")])
+    expect ok("withdraw US3 US1") == "" and found("gear") == "US2\t1\n"
+    expect ok("withdraw US1") == ""
+    expect run_command("ix add -", input: lines_of([("US1", "gear"), ("US4", "gear")]))
+      == CommandResult {
+        stdout: "1 new, 0 amended\n",
+        stderr: "patents: left out US1, which was withdrawn\n",
+      }
+
+    expect found("gear") == "US2\t1\nUS4\t1\n"
+  })
+}
+
+test "a mistyped id stops the whole withdrawal" with scenarios {
+  with_index(() => {
+    add([("US1", "gear")])
+    expect refusal("ix withdraw US1 US9") == "US9 was never filed. Nothing was withdrawn"
+    add([("US9", "gear")])
+    expect found("gear") == "US1\t1\nUS9\t1\n"
   })
 }
 

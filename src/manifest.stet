@@ -21,10 +21,14 @@ pub data Place { segment: Size, document: Size }
 pub type Manifest {
   pub readonly segments: Map<Size, Segment> = Map(),
   pub readonly next_number: Size = 1,
+  pub readonly withdrawn: Set<Text> = Set(),  // Kept for good, to refuse later texts for these ids.
 }
   // A number is never used twice, so a search that has an older manifest can't open a wrong file.
   claim every number, _ in @segments { number < @next_number }
   claim every method { revives_nothing(old self, self) }
+  claim every method {
+    every id in old @withdrawn { @withdrawn.has(id) }
+  }
 
 pub Manifest is Bytes { is_saved = true }
 
@@ -43,9 +47,10 @@ pub fn Manifest.is_live(self, place: Place) -> Bool {
 // Adds a batch, whose documents have these ids, as the segment `next_number`. `replaced` has the
 // places of those ids' earlier texts.
 pub fn Manifest.add_batch(edit self, root: tree.Root, ids: [Text], replaced: [Place]) {
-  // Of the batch's texts for an id, just the last is live.
+  // Of the batch's texts for an id, just the last is live, and none if the id was withdrawn.
   claim every document in 0..ids.size {
-    @is_live(Place { segment: old @next_number, document }) == not comes_again(ids, document)
+    @is_live(Place { segment: old @next_number, document })
+      == not (comes_again(ids, document) or (old @withdrawn).has(ids[document]))
   }
 
   // The replaced texts are dead, and no others have died.
@@ -56,12 +61,15 @@ pub fn Manifest.add_batch(edit self, root: tree.Root, ids: [Text], replaced: [Pl
   }
 
   @retire(replaced)
-  @segments[@next_number] = Segment { root, documents: ids.size, dead: dead_on_arrival(ids) }
+  dead = dead_on_arrival(ids, @withdrawn)
+  @segments[@next_number] = Segment { root, documents: ids.size, dead }
   @next_number += 1
 }
 
-fn dead_on_arrival(ids: [Text]) -> DocumentSet {
-  claim every document in 0..ids.size { result.has(document) == comes_again(ids, document) }
+fn dead_on_arrival(ids: [Text], withdrawn: Set<Text>) -> DocumentSet {
+  claim every document in 0..ids.size {
+    result.has(document) == (comes_again(ids, document) or withdrawn.has(ids[document]))
+  }
 
   var dead = DocumentSet(), later = Set<Text>()
   for at, id in reverse ids {
@@ -70,9 +78,11 @@ fn dead_on_arrival(ids: [Text]) -> DocumentSet {
     }
 
     invariant every document in 0..at { not dead.has(document) }
-    invariant every document in at..ids.size { dead.has(document) == comes_again(ids, document) }
+    invariant every document in at..ids.size {
+      dead.has(document) == (comes_again(ids, document) or withdrawn.has(ids[document]))
+    }
 
-    if not later.add(id) { dead.add(at) }
+    if not later.add(id) or withdrawn.has(id) { dead.add(at) }
   }
 
   dead
@@ -80,6 +90,20 @@ fn dead_on_arrival(ids: [Text]) -> DocumentSet {
 
 spec fn comes_again(ids: [Text], document: Size) -> Bool {
   document < ids.size and any later in document + 1..ids.size { ids[later] == ids[document] }
+}
+
+// `places` has the ids' live texts.
+pub fn Manifest.withdraw(edit self, ids: [Text], places: [Place]) {
+  claim every id: Text {
+    @withdrawn.has(id) == ((old @withdrawn).has(id) or ids.has(id))
+  }
+
+  claim every place: Place {
+    @is_live(place) == ((old self).is_live(place) and not places.has(place))
+  }
+
+  @retire(places)
+  @withdrawn.extend(ids)
 }
 
 fn Manifest.retire(edit self, places: [Place]) {
