@@ -18,7 +18,7 @@ pub fn add(documents: [(Str, Str)]) -> ignorable Text { ok("add -", lines_of(doc
 
 // Returns a line for each document that has the phrase, with its id and its number of matches.
 pub fn found(phrase: Str) -> Text {
-  result = run_command("ix search '{phrase}'")
+  result = run_command("ix search --count '{phrase}'")
   expect result.stderr == "" and result.exit_code == Int(result.stdout.is_empty())
   result.stdout
 }

@@ -6,6 +6,7 @@ import io
 import system
 import ./damage { Damaged }
 import ./filing { BadLine, UnknownId }
+import ./passage
 import ./phrase { Phrase }
 import ./search
 import ./store { FolderProblem }
@@ -15,14 +16,26 @@ import ./words
 data Options { index: cli.File, command: Command }
 
 type Command =
-  | create                     // make an empty index
-  | add(file: cli.FileOrDash)  // add or amend documents, one {"id": …, "text": …} on each line
-  | withdraw(ids: Ids)         // take documents out for good
-  | search(phrase: Text)       // list the documents that have a phrase
+  | create                        // make an empty index
+  | add(file: cli.FileOrDash)     // add or amend documents, one {"id": …, "text": …} on each line
+  | withdraw(ids: Ids)            // take documents out for good
+  | search(phrase: Text, Search)  // print the passages that have a phrase
+  | show(id: Text)                // print a document's latest text
 
 type Ids = List<Text> where it.size > 0
+type Positive = Size where it > 0
+
+data Search {
+  count: Bool,        // print just each document's number of matches
+  limit: Positive?,   // print only the first N documents
+  context: Size = 6,  // how many words to print on each side of a match
+}
 
 Options is cli.Cli { index as "INDEX", command as "COMMAND" }
+
+Search is cli.Cli {
+  count as "-c --count", limit as "-n --limit N", context as "--context N"
+}
 
 data NoWords {}
 
@@ -38,11 +51,40 @@ fn run_add(index: Path, file: Path?) {
   Console.print("{added.new} new, {added.amended} amended")
 }
 
-fn run_search(index: Path, text: Str) -> u8 {
+fn run_search(index: Path, text: Str, options: Search) -> u8 {
   sought = Phrase.of(words.list(text)) else fail NoWords {}
-  hits = search.hits(store.snapshot(index), sought)
-  for hit in hits { Console.print("{hit.id}\t{hit.starts.size}") }
+  snapshot = store.snapshot(index)
+  hits = search.hits(snapshot, sought)
+  io.with_stdout(
+    print => for hit in hits.first_items(options.limit else hits.size) {
+      if options.count {
+        print("{hit.id}\t{hit.starts.size}\n")
+        continue
+      }
+
+      document = search.text_at(snapshot, hit.place)
+      for found in passage.passages(document, hit.starts, sought.size, options.context) {
+        print("{hit.id}\t{found.offset}\t{found.line}\n")
+      }
+    }
+  )
+
   if hits.is_empty() { nothing_found } else { 0 }
+}
+
+fn run_show(index: Path, id: Str) -> u8 {
+  snapshot = store.snapshot(index)
+  text = search.text_of(snapshot, id) else {
+    reason = if snapshot.manifest.withdrawn.has(id) { "was withdrawn" } else { "was never filed" }
+    return report(nothing_found, "{id} {reason}")
+  }
+
+  io.with_stdout(print => print(text))
+  0
+}
+
+fn report(exit_code: u8, message: Str) -> u8 {
+  io.report(exit_code, "patents: {system.unquoted_line(message)}")
 }
 
 fn run(index: Path, command: Command) -> u8 {
@@ -51,7 +93,8 @@ fn run(index: Path, command: Command) -> u8 {
     :create => store.create(index)
     :add(file) => run_add(index, file.path())
     :withdraw(ids) => filing.withdraw(index, ids)
-    :search(text) => return run_search(index, text)
+    :search(text, options) => return run_search(index, text, options)
+    :show(id) => return run_show(index, id)
   }
 
   0
@@ -71,6 +114,6 @@ fn main() -> u8 {
       NoWords(_) => "the phrase has no words in it"
     }
 
-    io.report(trouble, "patents: {system.unquoted_line(message)}")
+    report(trouble, message)
   }
 }

@@ -19,6 +19,29 @@ test "a search lists documents by id, whichever batch they came in" with scenari
   })
 }
 
+test "a search prints a passage for each match" with scenarios {
+  with_index(() => {
+    add([("US2", "The Heat\nSink has fins."), ("US1", "A heat sink, or a big, flat heat-sink.")])
+    expect ok("search 'heat sink' --context 1")
+      == "US1\t2\tA «heat sink», or…\nUS1\t28\t…flat «heat-sink».\nUS2\t4\tThe «Heat Sink» has…\n"
+    expect ok("search fins") == "US2\t18\tThe Heat Sink has «fins».\n"
+    expect ok("search heat -c -n 1") == "US1\t2\n"
+  })
+}
+
+test "show prints the latest text exactly" with scenarios {
+  with_index(() => {
+    add([("US1", "first"), ("US2", "gone")])
+    add([("US1", " second\n\ttext")])
+    _ = ok("withdraw US2")
+    expect ok("show US1") == " second\n\ttext"
+    expect run_command("ix show US2")
+      == CommandResult { exit_code: 1, stderr: "patents: US2 was withdrawn\n" }
+    expect run_command("ix show US3")
+      == CommandResult { exit_code: 1, stderr: "patents: US3 was never filed\n" }
+  })
+}
+
 test "only the latest text matches" with scenarios {
   with_index(() => {
     add([("US1", "red gear"), ("US2", "red gear")])

@@ -1,7 +1,7 @@
 // Finds a phrase in the whole index.
 import ./manifest { Place }
 import ./phrase { Phrase }
-import ./segment { Fields }
+import ./segment { Fields, Ids }
 import ./store { Snapshot }
 
 // A document that has the phrase, and the positions at which the phrase starts in it.
@@ -26,4 +26,21 @@ pub fn hits(snapshot: Snapshot, sought: Phrase) -> List<Hit> {
 
   found.sort_by(hit => hit.id[..])
   found
+}
+
+pub fn text_at(snapshot: Snapshot, place: Place) -> Text {
+  var texts = Fields(snapshot.trees[place.segment], :texts, place.document)
+  texts.read(place.document)
+}
+
+// Returns the latest text of a document, or none if it was never filed or has been withdrawn.
+pub fn text_of(snapshot: Snapshot, id: Str) -> Text? {
+  for number, listed in snapshot.manifest.segments {
+    var known = Ids(snapshot.trees[number])
+    if known.find(id) is some(document) and listed.is_live(document) {
+      return text_at(snapshot, Place { segment: number, document })
+    }
+  }
+
+  none
 }
