@@ -18,13 +18,82 @@ pub fn Segment.live_count(self) -> Size { @documents - @dead.size() }
 // Where one text of a document is stored.
 pub data Place { segment: Size, document: Size }
 
+// What a merge does next: copy from this document on, or carry on after this id or word.
+pub type Stage =
+  | texts(next: Size)
+  | names(next: Size)
+  | ids(last: List<u8>)
+  | words(last: List<u8>)
+  | written(tree.Root)
+
+pub data Progress { stage: Stage = :texts(0), draft: tree.Draft = tree.Draft {} }
+
+// A merge that has begun. `inputs` are as they were then, so every step agrees on which documents
+// to copy and how to number them, whatever is replaced or withdrawn meanwhile.
+pub data Merge { inputs: Map<Size, Segment>, output: Size, progress: Progress }
+
+fn is_live_in(segments: Map<Size, Segment>, place: Place) -> Bool {
+  segments.get(place.segment) is some(segment) and segment.is_live(place.document)
+}
+
+// Returns where each of the output's documents comes from.
+pub fn sources_of(inputs: Map<Size, Segment>) -> List<Place> {
+  claim every place: Place { result.has(place) == is_live_in(inputs, place) }
+  claim has_no_repeats(result)
+
+  var sources = List<Place>()
+  for segment, input in inputs {
+    invariant has_no_repeats(sources)
+    invariant every place: Place {
+      sources.has(place) == (is_live_in(inputs, place) and not _rest.has(place.segment))
+    }
+
+    spec earlier = sources
+    for document in 0..input.documents {
+      invariant has_no_repeats(sources)
+      invariant every place: Place {
+        sources.has(place)
+          == if place.segment == segment {
+            place.document < document and input.is_live(place.document)
+          } else {
+            earlier.has(place)
+          }
+      }
+
+      if input.is_live(document) { sources.push(Place { segment, document }) }
+    }
+  }
+
+  sources
+}
+
+spec fn has_no_repeats(places: [Place]) -> Bool {
+  every i in 0..places.size {
+    every j in 0..i { places[j] != places[i] }
+  }
+}
+
 pub type Manifest {
   pub readonly segments: Map<Size, Segment> = Map(),
   pub readonly next_number: Size = 1,
   pub readonly withdrawn: Set<Text> = Set(),  // Kept for good, to refuse later texts for these ids.
+  pub readonly merge: Merge? = none,
 }
   // A number is never used twice, so a search that has an older manifest can't open a wrong file.
   claim every number, _ in @segments { number < @next_number }
+  claim if @merge is some(merge) {
+    merge.output < @next_number and not @segments.has(merge.output)
+  }
+
+  // A merge copies every document of its inputs that's still live.
+  claim if @merge is some(merge) {
+    every number, input in merge.inputs {
+      @segments.get(number) is some(now) and every document in 0..now.documents {
+        if now.is_live(document) { input.is_live(document) }
+      }
+    }
+  }
+
   claim every method { revives_nothing(old self, self) }
   claim every method {
     every id in old @withdrawn { @withdrawn.has(id) }
@@ -40,8 +109,11 @@ spec fn revives_nothing(before: Manifest, after: Manifest) -> Bool {
 
 pub fn Manifest.new() -> Manifest { Manifest {} }
 
-pub fn Manifest.is_live(self, place: Place) -> Bool {
-  @segments.get(place.segment) is some(segment) and segment.is_live(place.document)
+pub fn Manifest.is_live(self, place: Place) -> Bool { is_live_in(@segments, place) }
+
+// Returns true if the file with this number is a segment, or is becoming one.
+pub fn Manifest.needs_file(self, number: Size) -> Bool {
+  @segments.has(number) or (@merge is some(merge) and merge.output == number)
 }
 
 // Adds a batch, whose documents have these ids, as the segment `next_number`. `replaced` has the
@@ -119,6 +191,78 @@ fn Manifest.retire(edit self, places: [Place]) {
     edit segment = @segments.get(place.segment) else panic("a place is in a listed segment")
     segment.dead.add(place.document)
   }
+}
+
+pub fn Manifest.begin_merge(edit self, numbers: [Size]) {
+  claim identical(@segments, old @segments)
+
+  inputs = @segments.filter((number, _) => numbers.has(number))
+  @merge = Merge { inputs, output: @next_number, progress: Progress {} }
+  @next_number += 1
+}
+
+pub fn Manifest.save_progress(edit self, take progress: Progress) {
+  claim identical(@segments, old @segments)
+
+  edit merge = @merge else panic("only the run that holds the merge lock ends a merge")
+  merge.progress = progress
+}
+
+pub fn Manifest.abandon_merge(edit self) {
+  claim identical(@segments, old @segments)
+
+  @merge = none
+}
+
+// Puts the merge's output in place of its inputs.
+pub fn Manifest.finish_merge(edit self, root: tree.Root) {
+  // Each copy is live just if its original still was. So what was replaced or withdrawn during the
+  // merge stays dead.
+  claim if old @merge is some(merge) {
+    every document, source in sources_of(merge.inputs) {
+      @is_live(Place { segment: merge.output, document }) == (old self).is_live(source)
+    }
+  }
+
+  // No live document is lost.
+  claim if old @merge is some(merge) {
+    every place: Place {
+      if (old self).is_live(place) { @is_live(place) or sources_of(merge.inputs).has(place) }
+    }
+  }
+
+  // Nothing else appears, and no original stays beside its copy.
+  claim if old @merge is some(merge) {
+    every place: Place {
+      if @is_live(place) {
+        if place.segment == merge.output {
+          place.document < sources_of(merge.inputs).size
+        } else {
+          (old self).is_live(place) and not merge.inputs.has(place.segment)
+        }
+      }
+    }
+  }
+
+  merge = @merge.take() else panic("only the run that holds the merge lock ends a merge")
+  sources = sources_of(merge.inputs)
+  dead = died_since(@segments, sources)
+  @segments.retain((number, _) => not merge.inputs.has(number))
+  if not sources.is_empty() {
+    @segments[merge.output] = Segment { root, documents: sources.size, dead }
+  }
+}
+
+// Returns the copies whose sources are no longer live.
+fn died_since(segments: Map<Size, Segment>, sources: [Place]) -> DocumentSet {
+  claim every document, source in sources { result.has(document) != is_live_in(segments, source) }
+
+  var dead = DocumentSet()
+  for document, source in sources {
+    if not is_live_in(segments, source) { dead.add(document) }
+  }
+
+  dead
 }
 
 // The number here covers the segments' layout and the rules for words too.

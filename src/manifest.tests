@@ -24,3 +24,27 @@ test "a manifest reads back, unless a byte is changed or missing" {
   saved[at] ^= 1
   expect decode(saved) is none
 }
+
+test "a merge leaves out the dead, and keeps up with changes made while it runs" {
+  var manifest = amended()
+  manifest.begin_merge([1, 2])
+  expect sources_of((try manifest.merge).inputs).map(place => (place.segment, place.document))
+    == [(1, 1), (2, 1), (2, 2)]
+
+  manifest.withdraw(["b"], [Place { segment: 1, document: 1 }])
+  manifest.add_batch(root, ["a"], [Place { segment: 2, document: 2 }])
+  expect decode(manifest.encode()) == manifest
+  manifest.finish_merge(root)
+  expect manifest.segments.keys().sorted() == [3, 4]
+  expect manifest.live_in(3) == [1] and manifest.live_in(4) == [0]
+}
+
+test "a merge of nothing but dead documents leaves no segment" {
+  var manifest = Manifest()
+  manifest.add_batch(root, ["a"], [])
+  manifest.withdraw(["a"], [Place { segment: 1, document: 0 }])
+  manifest.begin_merge([1])
+  expect manifest.needs_file(1) and manifest.needs_file(2)
+  manifest.finish_merge(root)
+  expect not manifest.needs_file(1) and not manifest.needs_file(2)
+}
