@@ -74,7 +74,7 @@ pub fn withdraw(index: Path, ids: [Text]) {
 fn live_places(index: Path, latest: Manifest, ids: [Text]) -> Map<Text, Place> {
   var places = Map<Text, Place>()
   for number, listed in latest.segments {
-    opened = store.open_segment(index, number, listed)
+    opened = store.open_tree(index, number, listed.root)
     var known = Ids(opened)
     for id in ids {
       document = known.find(id) else continue

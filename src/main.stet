@@ -6,6 +6,7 @@ import io
 import system
 import ./damage { Damaged }
 import ./filing { BadLine, UnknownId }
+import ./merging { Abandoned, Allowance, describe, describe_stage }
 import ./passage
 import ./phrase { Phrase }
 import ./search
@@ -21,6 +22,7 @@ type Command =
   | withdraw(ids: Ids)            // take documents out for good
   | search(phrase: Text, Search)  // print the passages that have a phrase
   | show(id: Text)                // print a document's latest text
+  | merge(Merge)                  // merge segments of similar size, or resume an interrupted merge
 
 type Ids = List<Text> where it.size > 0
 type Positive = Size where it > 0
@@ -31,11 +33,19 @@ data Search {
   context: Size = 6,  // how many words to print on each side of a match
 }
 
+data Merge {
+  all: Bool,                        // merge everything into one segment
+  steps: Positive?,                 // pause after N steps
+  step_bytes: Positive = 32 << 20,  // save the progress after reading about N bytes
+}
+
 Options is cli.Cli { index as "INDEX", command as "COMMAND" }
 
 Search is cli.Cli {
   count as "-c --count", limit as "-n --limit N", context as "--context N"
 }
+
+Merge is cli.Cli { steps as "--steps N", step_bytes as "--step-bytes N" }
 
 data NoWords {}
 
@@ -83,6 +93,17 @@ fn run_show(index: Path, id: Str) -> u8 {
   0
 }
 
+fn run_merge(index: Path, options: Merge) {
+  var allowance = Allowance { steps: options.steps, step_bytes: options.step_bytes }
+  merging.run(index, if options.all { :all } else { :tidy }, edit allowance, event => {
+    Console.print(match event {
+      :resumed(merge) => "resuming {describe(merge)} {describe_stage(merge.progress.stage)}"
+      :paused(merge) => "paused {describe(merge)} {describe_stage(merge.progress.stage)}"
+      :finished(merge) => "merged {describe(merge)}"
+    })
+  })
+}
+
 fn report(exit_code: u8, message: Str) -> u8 {
   io.report(exit_code, "patents: {system.unquoted_line(message)}")
 }
@@ -95,6 +116,7 @@ fn run(index: Path, command: Command) -> u8 {
     :withdraw(ids) => filing.withdraw(index, ids)
     :search(text, options) => return run_search(index, text, options)
     :show(id) => return run_show(index, id)
+    :merge(options) => run_merge(index, options)
   }
 
   0
@@ -106,7 +128,8 @@ fn main() -> u8 {
     name = options.index.text()
     message = match e {
       io.Error(error) => error.unquoted()
-      Damaged(damaged) => "{damaged.file} is damaged"
+      Damaged(damaged) => "{damaged.file} is damaged or missing"
+      Abandoned(merge) => "{merge.damage.file} is damaged or missing, so the merge was given up"
       FolderProblem(:not_an_index) => "{name} isn't an index. To make one, use `create`"
       FolderProblem(:not_empty) => "{name} already has files in it, and no manifest"
       BadLine(line) => "line {line.number}: {line.problem}. Nothing was added"

@@ -1,4 +1,4 @@
-import server/scenarios { CommandResult, remove_file, run_command, write_file }
+import server/scenarios { CommandResult, read_file_bytes, remove_file, run_command, write_file }
 import ./commands { add, found, lines_of, ok, refusal }
 
 fn with_index(scene: fn()) {
@@ -74,6 +74,71 @@ test "a mistyped id stops the whole withdrawal" with scenarios {
   })
 }
 
+fn add_four_batches() {
+  add([("US1", "alpha beta"), ("US2", "beta gamma")])
+  add([("US3", "gamma alpha"), ("US4", "alpha beta")])
+  add([("US5", "beta alpha"), ("US1", "alpha delta")])
+  add([("US6", "alpha beta"), ("US7", "gamma delta")])
+}
+
+fn segment_files() -> List<Int> {
+  List.filled_by(20, n => n).filter(n => read_file_bytes("ix/segments/{n}") is not none)
+}
+
+// Takes the smallest steps there are, until the merge has saved this word.
+fn merge_as_far_as(word: Str) {
+  while not ok("merge --all --steps 1 --step-bytes 1").ends_with("after the word \"{word}\"\n") {}
+}
+
+test "a merge replaces similar segments, and no passage changes" with scenarios {
+  with_index(() => {
+    expect ok("merge") == ""
+    add_four_batches()
+    before = ok("search alpha")
+    expect ok("merge") == "merged 1, 2, 3, 4 into 5\n" and segment_files() == [5]
+    expect ok("search alpha") == before and ok("merge --all") == ""
+  })
+}
+
+test "a paused merge resumes at its word, and revives nothing that died meanwhile" with scenarios {
+  with_index(() => {
+    add_four_batches()
+    merge_as_far_as("beta")
+    _ = ok("withdraw US4")
+    add([("US2", "epsilon")])
+    expect ok("merge")
+      == "resuming 1, 2, 3, 4 into 5 after the word \"beta\"\nmerged 1, 2, 3, 4 into 5\n"
+    expect found("beta") == "US5\t1\nUS6\t1\n" and found("epsilon") == "US2\t1\n"
+  })
+}
+
+test "merging frees the space of withdrawn texts, and they stay withdrawn" with scenarios {
+  with_index(() => {
+    add([("US1", "gear")])
+    _ = ok("withdraw US1")
+    _ = ok("merge")
+    expect segment_files() == []
+    expect run_command("ix add -", input: lines_of([("US1", "gear")])).exit_code == 0
+    expect found("gear") == ""
+  })
+}
+
+test "a merge whose output was damaged is given up, and can start again" with scenarios {
+  with_index(() => {
+    add([("US1", "alpha beta ".repeat(1000))])
+    add([("US2", "beta gamma")])
+    merge_as_far_as("beta")
+    var output = read_file_bytes("ix/segments/3") else panic("the merge has begun")
+    if each(true, false) { output[9] ^= 1 } else { output.truncate(9) }
+    write_file("ix/segments/3", output)
+    result = run_command("ix merge")
+    expect result.exit_code == 2 and segment_files() == [1, 2]
+    expect result.stderr
+      == "patents: ix/segments/3 is damaged or missing, so the merge was given up\n"
+    expect ok("merge --all") == "merged 1, 2 into 4\n" and found("beta") == "US1\t1000\nUS2\t1\n"
+  })
+}
+
 test "a batch with a wrong line adds nothing" with scenarios {
   with_index(() => {
     wrong = each(
@@ -84,7 +149,7 @@ test "a batch with a wrong line adds nothing" with scenarios {
     )
     expect refusal("ix add -", lines_of([("US1", "gear")]) + "\n{wrong}").starts_with("line 3: ")
     expect found("gear") == ""
-    expect scenarios.read_file_bytes("ix/incoming/batch") is none
+    expect read_file_bytes("ix/incoming/batch") is none
   })
 }
 

@@ -5,12 +5,12 @@
 //     incoming/batch   the segment that `add` is writing
 //
 // Writers take turns by locking folders, and the system frees those locks when a process dies. The
-// index's own folder is held only while the manifest changes, and incoming/ for the whole of a
-// batch. Readers take no lock.
+// index's own folder is held only while the manifest changes, incoming/ for the whole of a batch,
+// and segments/ for the whole of a merge. Readers take no lock.
 import file_trees
 import io
 import ./damage { Damaged }
-import ./manifest { Manifest, Segment }
+import ./manifest { Manifest }
 import ./tree { Tree }
 
 pub type FolderProblem = not_an_index | not_empty
@@ -52,19 +52,51 @@ pub fn change<R: Owned, E>(index: Path, make: fn(edit Manifest) -> R fails E) ->
   var latest = load(index)
   outcome = make(edit latest)
   save(index, latest)
+
+  // The change is committed, so this mustn't make it look as if it had failed.
+  sweep(index, latest) catch e { Log.line("patents: couldn't remove unused segments: {e}") }
   outcome
 }
 
-pub fn open_segment(index: Path, number: Size, segment: Segment) -> Tree {
-  Tree(io.open(segment_path(index, number)), segment.root)
+// Removes the segments that merges have replaced, and any that a killed run left unlisted. This has
+// to follow a save of our own. A manifest that a killed run saved may not be durable yet, and a
+// power cut would then bring back one that lists the removed files.
+fn sweep(index: Path, saved: Manifest) {
+  for name in io.list_names("{index}/segments") {
+    number = Size.of(name.parse_digits(10) else continue) else continue
+    if not saved.needs_file(number) { io.remove(segment_path(index, number), durable: false) }
+  }
 }
 
-// The index as it was at one moment.
+pub fn open_tree(index: Path, number: Size, root: tree.Root) -> Tree {
+  file = io.open(segment_path(index, number)) catch io.Error { reason: :missing, path, .. } {
+    fail Damaged { file: path }
+  }
+
+  Tree(file, root)
+}
+
+// The index as it was at one moment. Its files are open, so they stay readable after a merge has
+// removed them.
 pub data Snapshot { manifest: Manifest, trees: Map<Size, Tree> }
 
 pub fn snapshot(index: Path) -> Snapshot {
-  seen = load(index)
+  var seen = load(index)
+  loop {
+    trees = open_trees(index, seen) catch Damaged(missing) {
+      // A merge may have finished since the manifest was read.
+      latest = load(index)
+      if latest.segments == seen.segments { fail missing }
+      seen = latest
+      continue
+    }
+
+    return Snapshot { manifest: seen, trees }
+  }
+}
+
+fn open_trees(index: Path, seen: Manifest) -> Map<Size, Tree> {
   var trees = Map<Size, Tree>()
-  for number, segment in seen.segments { trees[number] = open_segment(index, number, segment) }
-  Snapshot { manifest: seen, trees }
+  for number, segment in seen.segments { trees[number] = open_tree(index, number, segment.root) }
+  trees
 }

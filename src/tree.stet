@@ -118,6 +118,12 @@ pub fn Tree.new(take file: io.File, root: Root) -> Tree { Tree { file, root } }
 
 pub fn Tree.damaged(self) -> Damaged { Damaged { file: @file.name } }
 
+// Reads the whole file, and fails unless every block has the right checksum.
+pub fn Tree.verify(self) {
+  var cursor = @cursor_at([])
+  while cursor.key() is not none { cursor.next() }
+}
+
 // A block that has been read, and the place in it of the current entry.
 type Block {
   entries: List<u8>,

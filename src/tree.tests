@@ -77,4 +77,5 @@ test "any changed byte or missing end is noticed" {
   if each(true, false) { bytes[at] ^= 1 } else { bytes.truncate(at) }
   io.save("tree", bytes)
   expect read_all(Tree(io.open("tree"), root)) fails Damaged { file: "tree" }
+  expect Tree(io.open("tree"), root).verify() fails Damaged { file: "tree" }
 }

@@ -1,0 +1,83 @@
+// Runs merges: chooses one, saves its progress after each step, and switches the manifest to its
+// output. Searches, batches and withdrawals carry on meanwhile.
+import io
+import ./copier { Copier }
+import ./damage { Damaged }
+import ./manifest { Merge, Progress, Stage }
+import ./policy { Goal }
+import ./segment
+import ./store
+import ./tree { Tree }
+
+// `steps` is how many may still be taken, or none for as many as the goal needs.
+pub data Allowance { steps: Size?, step_bytes: Size }
+
+// The merge met a damaged file, and has been given up. The index is as it was.
+pub data Abandoned { damage: Damaged }
+
+pub type Event = resumed(Merge) | paused(Merge) | finished(Merge)
+
+// Carries on with an interrupted merge, if there is one, and then merges until `goal` is reached.
+pub fn run(index: Path, goal: Goal, edit allowance: Allowance, tell: fn(Event)) {
+  _turn = io.lock("{index}/segments/")
+  if store.load(index).merge is some(merge) { tell(:resumed(merge)) }
+  while allowance.steps != 0 and next_merge(index, goal) is some(merge) {
+    event = advance(index, merge, edit allowance) catch Damaged(damage) {
+      store.change(index, (edit latest) => latest.abandon_merge())
+      fail Abandoned { damage }
+    }
+
+    tell(event)
+  }
+}
+
+// Even with nothing to merge, this commits, and so clears up after a run that was killed.
+fn next_merge(index: Path, goal: Goal) -> Merge? {
+  store.change(index, (edit latest) => {
+    if latest.merge is none and policy.choose(latest.segments, goal) is some(numbers) {
+      latest.begin_merge(numbers)
+    }
+
+    latest.merge
+  })
+}
+
+fn advance(index: Path, take merge: Merge, edit allowance: Allowance) -> Event {
+  if merge.progress.stage is not :written(_) {
+    merge.progress = take_steps(index, merge, edit allowance)
+  }
+
+  :written(root) = merge.progress.stage else return :paused(merge)
+  store.open_tree(index, merge.output, root).verify()
+  store.change(index, (edit latest) => latest.finish_merge(root))
+  :finished(merge)
+}
+
+// Returns the last progress that it saved.
+fn take_steps(index: Path, merge: Merge, edit allowance: Allowance) -> Progress {
+  inputs = Copier(merge, (number, listed) => store.open_tree(index, number, listed.root))
+  file = io.open_to_write(store.segment_path(index, merge.output))
+  var out = segment.Writer(tree.Writer(file, merge.progress.draft)), progress = merge.progress
+  while allowance.steps != 0 and progress.stage is not :written(_) {
+    stage = inputs.step(edit out, progress.stage, allowance.step_bytes)
+    progress = Progress { stage, draft: out.tree.pause() }
+    store.change(index, (edit latest) => latest.save_progress(progress))
+    if edit allowance.steps is some(steps) { steps -= 1 }
+  }
+
+  progress
+}
+
+pub fn describe(merge: Merge) -> Text {
+  inputs = merge.inputs.map((number, _) => "{number}").join(", ")
+  "{inputs} into {merge.output}"
+}
+
+pub fn describe_stage(stage: Stage) -> Text {
+  match stage {
+    :texts(copied) => "after {copied.with_noun("text", "texts")}"
+    :names(_) | :ids(_) | :words([]) => "after the texts"
+    :words(last) => "after the word \"{last.utf8_lossy()}\""
+    :written(_) => "after the last word"
+  }
+}
