@@ -6,7 +6,7 @@ import io
 import system
 import ./damage { Damaged }
 import ./filing { BadLine, UnknownId }
-import ./merging { Abandoned, Allowance, describe, describe_stage }
+import ./merging { Abandoned, Allowance, describe, describe_progress }
 import ./passage
 import ./phrase { Phrase }
 import ./search
@@ -23,6 +23,8 @@ type Command =
   | search(phrase: Text, Search)  // print the passages that have a phrase
   | show(id: Text)                // print a document's latest text
   | merge(Merge)                  // merge segments of similar size, or resume an interrupted merge
+  | status                        // list the segments, and any unfinished merge
+  | check                         // read every segment, and name those that are damaged
 
 type Ids = List<Text> where it.size > 0
 type Positive = Size where it > 0
@@ -97,11 +99,34 @@ fn run_merge(index: Path, options: Merge) {
   var allowance = Allowance { steps: options.steps, step_bytes: options.step_bytes }
   merging.run(index, if options.all { :all } else { :tidy }, edit allowance, event => {
     Console.print(match event {
-      :resumed(merge) => "resuming {describe(merge)} {describe_stage(merge.progress.stage)}"
-      :paused(merge) => "paused {describe(merge)} {describe_stage(merge.progress.stage)}"
+      :resumed(merge) => "resuming {describe_progress(merge)}"
+      :paused(merge) => "paused {describe_progress(merge)}"
       :finished(merge) => "merged {describe(merge)}"
     })
   })
+}
+
+fn run_status(index: Path) {
+  latest = store.load(index)
+  live = latest.segments.values().sum(listed => listed.live_count())
+  Console.print("{live.with_noun("document", "documents")}, {latest.withdrawn.size} withdrawn")
+  for number, listed in latest.segments {
+    counts = "{listed.live_count()} live of {listed.documents}"
+    Console.print("segment {number}: {counts}, {listed.root.file_size().with_commas()} bytes")
+  }
+
+  if latest.merge is some(merge) { Console.print("merging {describe_progress(merge)}") }
+}
+
+fn run_check(index: Path) -> u8 {
+  var exit_code: u8 = 0
+  for _, opened in store.snapshot(index).trees {
+    opened.verify() catch Damaged(damage) {
+      exit_code = report(trouble, "{damage.file} is damaged")
+    }
+  }
+
+  exit_code
 }
 
 fn report(exit_code: u8, message: Str) -> u8 {
@@ -117,6 +142,8 @@ fn run(index: Path, command: Command) -> u8 {
     :search(text, options) => return run_search(index, text, options)
     :show(id) => return run_show(index, id)
     :merge(options) => run_merge(index, options)
+    :status => run_status(index)
+    :check => return run_check(index)
   }
 
   0

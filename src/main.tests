@@ -139,6 +139,38 @@ test "a merge whose output was damaged is given up, and can start again" with sc
   })
 }
 
+test "status lists the segments and a paused merge" with scenarios {
+  with_index(() => {
+    expect ok("status") == "0 documents, 0 withdrawn\n"
+    add([("US1", "alpha beta"), ("US2", "beta")])
+    _ = ok("withdraw US2")
+    merge_as_far_as("alpha")
+    size = read_file_bytes("ix/segments/1")?.size else panic("the batch was written")
+    expect ok("status").lines() == [
+      "1 document, 1 withdrawn",
+      "segment 1: 1 live of 2, {size} bytes",
+      "merging 1 into 2 after the word \"alpha\"",
+    ]
+  })
+}
+
+test "a damaged or missing file is reported, and nothing is removed" with scenarios {
+  with_index(() => {
+    add_four_batches()
+    expect ok("check") == ""
+    path = each("ix/segments/2", "ix/manifest")
+    var contents = read_file_bytes(path) else panic("the index has this file")
+    contents[20] ^= 1
+    write_file(path, contents)
+    command = each("check", "search alpha", "show US7", "withdraw US7", "add -", "merge")
+    expect refusal("ix {command}", lines_of([("US8", "")])).starts_with("{path} is damaged")
+    expect segment_files() == [1, 2, 3, 4]
+
+    remove_file("ix/segments/2")
+    expect refusal("ix search alpha") == "{path} is damaged or missing"
+  })
+}
+
 test "a batch with a wrong line adds nothing" with scenarios {
   with_index(() => {
     wrong = each(

@@ -3,7 +3,7 @@
 import io
 import ./copier { Copier }
 import ./damage { Damaged }
-import ./manifest { Merge, Progress, Stage }
+import ./manifest { Merge, Progress }
 import ./policy { Goal }
 import ./segment
 import ./store
@@ -73,11 +73,13 @@ pub fn describe(merge: Merge) -> Text {
   "{inputs} into {merge.output}"
 }
 
-pub fn describe_stage(stage: Stage) -> Text {
-  match stage {
-    :texts(copied) => "after {copied.with_noun("text", "texts")}"
-    :names(_) | :ids(_) | :words([]) => "after the texts"
-    :words(last) => "after the word \"{last.utf8_lossy()}\""
-    :written(_) => "after the last word"
+pub fn describe_progress(merge: Merge) -> Text {
+  done: Text = match merge.progress.stage {
+    :texts(copied) => copied.with_noun("text", "texts")
+    :names(_) | :ids(_) | :words([]) => "the texts"
+    :words(last) => "the word \"{last.utf8_lossy()}\""
+    :written(_) => "the last word"
   }
+
+  "{describe(merge)} after {done}"
 }
