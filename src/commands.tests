@@ -1,7 +1,15 @@
 // Helpers for tests that run the real main on a simulated machine, with its index in ix/.
 import json
-import server/scenarios { run_command }
+import server/scenarios { read_file_bytes, run_command }
 import ./batch { Document }
+import ./main
+
+pub fn with_index(scene: fn()) {
+  scenarios.run(main.main, autostart: false, () => {
+    expect ok("create") == ""
+    scene()
+  })
+}
 
 // Runs a command that has to succeed, and returns what it printed.
 pub fn ok(command: Str, input: Str = "") -> Text {
@@ -28,4 +36,20 @@ pub fn refusal(command: Str, input: Str = "") -> Text {
   result = run_command(command, input: input)
   expect result.stdout == "" and result.exit_code == 2
   result.stderr.trim_prefix("patents: ").trim_end()
+}
+
+pub fn add_four_batches() {
+  add([("US1", "alpha beta"), ("US2", "beta gamma")])
+  add([("US3", "gamma alpha"), ("US4", "alpha beta")])
+  add([("US5", "beta alpha"), ("US1", "alpha delta")])
+  add([("US6", "alpha beta"), ("US7", "gamma delta")])
+}
+
+pub fn segment_files() -> List<Int> {
+  List.filled_by(20, n => n).filter(n => read_file_bytes("ix/segments/{n}") is not none)
+}
+
+// Takes the smallest steps there are, until the merge has saved this word.
+pub fn merge_as_far_as(word: Str) {
+  while not ok("merge --all --steps 1 --step-bytes 1").ends_with("after the word \"{word}\"\n") {}
 }

@@ -149,7 +149,7 @@ fn run(index: Path, command: Command) -> u8 {
   0
 }
 
-fn main() -> u8 {
+pub fn main() -> u8 {
   options = cli.read<Options>("patents") catch e { return cli.report(e) }
   run(options.index.path(), options.command) catch e {
     name = options.index.text()

@@ -1,11 +1,6 @@
 import server/scenarios { CommandResult, read_file_bytes, remove_file, run_command, write_file }
-import ./commands { add, found, lines_of, ok, refusal }
-
-fn with_index(scene: fn()) {
-  scenarios.run(main, autostart: false, () => {
-    expect ok("create") == ""
-    scene()
-  })
+import ./commands {
+  add, add_four_batches, found, lines_of, merge_as_far_as, ok, refusal, segment_files, with_index,
 }
 
 test "a search lists documents by id, whichever batch they came in" with scenarios {
@@ -72,22 +67,6 @@ test "a mistyped id stops the whole withdrawal" with scenarios {
     add([("US9", "gear")])
     expect found("gear") == "US1\t1\nUS9\t1\n"
   })
-}
-
-fn add_four_batches() {
-  add([("US1", "alpha beta"), ("US2", "beta gamma")])
-  add([("US3", "gamma alpha"), ("US4", "alpha beta")])
-  add([("US5", "beta alpha"), ("US1", "alpha delta")])
-  add([("US6", "alpha beta"), ("US7", "gamma delta")])
-}
-
-fn segment_files() -> List<Int> {
-  List.filled_by(20, n => n).filter(n => read_file_bytes("ix/segments/{n}") is not none)
-}
-
-// Takes the smallest steps there are, until the merge has saved this word.
-fn merge_as_far_as(word: Str) {
-  while not ok("merge --all --steps 1 --step-bytes 1").ends_with("after the word \"{word}\"\n") {}
 }
 
 test "a merge replaces similar segments, and no passage changes" with scenarios {
