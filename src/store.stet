@@ -66,6 +66,9 @@ fn sweep(index: Path, saved: Manifest) {
     number = Size.of(name.parse_digits(10) else continue) else continue
     if not saved.needs_file(number) { io.remove(segment_path(index, number), durable: false) }
   }
+
+  // Even if nothing was left, since a killed run may not have got here.
+  io.sync("{index}/segments")
 }
 
 pub fn open_tree(index: Path, number: Size, root: tree.Root) -> Tree {
