@@ -1,10 +1,9 @@
 // Turns a batch of documents into a segment. Texts go to the file as they arrive, and the postings
 // are kept in memory until the end.
 import json { Json }
-import leb128
+import ./inverter { Inverted, Inverter }
 import ./segment { Posting }
 import ./tree
-import ./words
 
 // An id goes in a column of the output, and in a segment's keys.
 pub type Id = Text where is_id(it), "can't be empty or have a control character"
@@ -16,52 +15,29 @@ fn is_id(text: Str) -> Bool {
 pub data Document { id: Id, text: Text }
 pub Document is Json
 
-// All of one word's postings so far, as a single chunk that lacks its final 0.
-type Occurrences { chunk: List<u8> = [], document: Size = 0, position: Size = 0 }
-
-inline fn Occurrences.add(edit self, document: Size, position: Size) {
-  if @chunk.is_empty() or document != @document {
-    if not @chunk.is_empty() { @chunk.push(0) }
-    leb128.put(edit @chunk, u64(document - @document))
-    (@document, @position) = (document, 0)
-  }
-
-  leb128.put(edit @chunk, u64(position - @position))
-  @position = position
-}
-
-pub type Builder {
-  writer: segment.Writer,
-  ids: List<Text> = [],
-  words: Map<List<u8>, Occurrences> = Map(),
-}
+pub type Builder { writer: segment.Writer, inverter: Inverter, ids: List<Text> = [] }
 
 // A durable segment, and the id of each of its documents. An id may be there more than once.
 pub data Batch { root: tree.Root, ids: List<Text> }
 
-pub fn Builder.new(take tree: tree.Writer) -> Builder { Builder { writer: segment.Writer(tree) } }
+pub fn Builder.new(take tree: tree.Writer) -> Builder {
+  Builder { writer: segment.Writer(tree), inverter: Inverter() }
+}
 
-pub fn Builder.add(edit self, document: Document) {
+pub fn Builder.add(edit self, take document: Document) {
   number = @ids.size
-  @ids.push(document.id)
   @writer.add_field(:texts, number, document.text)
-  var position: Size = 0
-  words.each(document.text, word => {
-    position += 1
-    @words.get_or_insert(word, Occurrences {}).add(number, position)
-  })
+  Document { id, text } = take document
+  @ids.push(id)
+  @inverter.add(number, text)
 }
 
 pub fn Builder.finish(take self) -> Batch {
   for number, id in @ids { @writer.add_field(:names, number, id) }
   for id, number in last_documents(@ids) { @writer.add_id(id, number) }
 
-  var postings = @words.into_list()
-  postings.sort_by(entry => entry.0[..])
-  for edit entry in postings {
-    word = entry.0[..]
-    edit chunk = entry.1.chunk
-    chunk.push(0)
+  for inverted in (take @inverter).finish() {
+    Inverted { word, chunk } = inverted
     var posting = Posting.before_first()
     while posting.advance(chunk) {
       @writer.add_posting(word, posting.document, posting.positions(chunk))
