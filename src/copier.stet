@@ -30,10 +30,10 @@ pub fn Copier.new<E>(merge: Merge, open: fn(Size, Segment) -> Tree fails E) -> C
 
 // Reads about `budget` bytes of the inputs, and returns the stage that it reached. It stops only
 // between documents, ids or words, and always gets past one.
-pub fn Copier.step(self, edit out: Writer, take stage: Stage, budget: Size) -> Stage {
+pub fn Copier.step(self, edit out: Writer, take stage: Stage, budget: Int) -> Stage {
   require budget > 0
 
-  var left: Int = budget
+  var left = budget
   while left > 0 {
     stage = match stage {
       :texts(first) => {

@@ -13,6 +13,9 @@ import ./search
 import ./store { FolderProblem }
 import ./words
 
+// The claims on `change` and its sweep cover every removal of a segment.
+claim never uses store.remove_segment except [store.change]
+
 // Searches patent filings for exact phrases. INDEX is the folder that holds the index.
 data Options { index: cli.File, command: Command }
 
@@ -27,7 +30,7 @@ type Command =
   | check                         // read every segment, and name those that are damaged
 
 type Ids = List<Text> where it.size > 0
-type Positive = Size where it > 0
+type Positive = Int where it >= 1
 
 data Search {
   count: Bool,        // print just each document's number of matches
@@ -64,6 +67,8 @@ fn run_add(index: Path, file: Path?) {
 }
 
 fn run_search(index: Path, text: Str, options: Search) -> u8 {
+  claim never uses files except [files.read]
+
   sought = Phrase.of(words.list(text)) else fail NoWords {}
   snapshot = store.snapshot(index)
   hits = search.hits(snapshot, sought)

@@ -183,6 +183,16 @@ test "create never harms what's in a folder" with scenarios {
   })
 }
 
+test "an option's number may be huge, but not 0" with scenarios {
+  with_index(() => {
+    add_four_batches()
+    huge = Int.max_value()
+    expect ok("merge --steps {huge} --step-bytes {huge}") == "merged 1, 2, 3, 4 into 5\n"
+    expect ok("search delta -n {huge} --context {Size.largest()}").lines().size == 2
+    expect refusal("ix merge {each("--steps", "--step-bytes")} 0").contains("at least 1")
+  })
+}
+
 test "mistakes are explained" with scenarios {
   with_index(() => {
     expect refusal("typo add -") == "typo isn't an index. To make one, use `create`"

@@ -3,14 +3,14 @@
 import io
 import ./copier { Copier }
 import ./damage { Damaged }
-import ./manifest { Merge, Progress }
+import ./manifest { Manifest, Merge, Progress }
 import ./policy { Goal }
 import ./segment
 import ./store
 import ./tree { Tree }
 
 // `steps` is how many may still be taken, or none for as many as the goal needs.
-pub data Allowance { steps: Size?, step_bytes: Size }
+pub data Allowance { steps: Int?, step_bytes: Int }
 
 // The merge met a damaged file, and has been given up. The index is as it was.
 pub data Abandoned { damage: Damaged }
@@ -43,6 +43,9 @@ fn next_merge(index: Path, goal: Goal) -> Merge? {
 }
 
 fn advance(index: Path, take merge: Merge, edit allowance: Allowance) -> Event {
+  // The manifest is switched only to an output that has been read back whole.
+  claim before Manifest.finish_merge(_, _) { Tree.verify returned _ }
+
   if merge.progress.stage is not :written(_) {
     merge.progress = take_steps(index, merge, edit allowance)
   }
@@ -55,6 +58,11 @@ fn advance(index: Path, take merge: Merge, edit allowance: Allowance) -> Event {
 
 // Returns the last progress that it saved.
 fn take_steps(index: Path, merge: Merge, edit allowance: Allowance) -> Progress {
+  // The progress that's saved is of work that's durable.
+  claim before Manifest.save_progress(_, saved) {
+    last tree.Writer.pause returned draft and saved.draft == draft
+  }
+
   inputs = Copier(merge, (number, listed) => store.open_tree(index, number, listed.root))
   file = io.open_to_write(store.segment_path(index, merge.output))
   var out = segment.Writer(tree.Writer(file, merge.progress.draft)), progress = merge.progress

@@ -48,6 +48,13 @@ fn save(index: Path, latest: Manifest) { io.save("{index}/manifest", latest.enco
 
 // Commits what `make` does to the latest manifest, or nothing if it fails.
 pub fn change<R: Owned, E>(index: Path, make: fn(edit Manifest) -> R fails E) -> R {
+  // Files are removed only on the word of a manifest that this call has saved.
+  claim before sweep(_, listing) {
+    last save(_, saved) returned _ and identical(saved, listing)
+  } except [make]
+
+  claim if succeeds { save returned _ }
+
   _lock = io.lock("{index}/")
   var latest = load(index)
   outcome = make(edit latest)
@@ -62,13 +69,22 @@ pub fn change<R: Owned, E>(index: Path, make: fn(edit Manifest) -> R fails E) ->
 // to follow a save of our own. A manifest that a killed run saved may not be durable yet, and a
 // power cut would then bring back one that lists the removed files.
 fn sweep(index: Path, saved: Manifest) {
+  claim before remove_segment(_, number) { not saved.segments.has(number) }
+  claim before remove_segment(_, number) {
+    if saved.merge is some(merge) { merge.output != number }
+  }
+
   for name in io.list_names("{index}/segments") {
     number = Size.of(name.parse_digits(10) else continue) else continue
-    if not saved.needs_file(number) { io.remove(segment_path(index, number), durable: false) }
+    if not saved.needs_file(number) { remove_segment(index, number) }
   }
 
   // Even if nothing was left, since a killed run may not have got here.
   io.sync("{index}/segments")
+}
+
+fn remove_segment(index: Path, number: Size) {
+  io.remove(segment_path(index, number), durable: false)
 }
 
 pub fn open_tree(index: Path, number: Size, root: tree.Root) -> Tree {

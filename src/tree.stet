@@ -92,6 +92,9 @@ fn Writer.flush(edit self) {
 
 // Makes the work so far durable, and returns the draft from which another Writer can carry on.
 pub fn Writer.pause(edit self) -> Draft {
+  claim if succeeds { io.File.sync returned _ }
+  claim after io.File.write_at(_, _, _) returned _ { io.File.sync called }
+
   @flush()
   @file.sync()
   @draft
@@ -99,6 +102,9 @@ pub fn Writer.pause(edit self) -> Draft {
 
 // Completes the tree, and makes it durable.
 pub fn Writer.finish(edit self) -> Root {
+  claim if succeeds { io.File.sync returned _ }
+  claim after io.File.write_at(_, _, _) returned _ { io.File.sync called }
+
   var height: Size = 0
   while height + 1 < @draft.open.size {
     if @draft.open[height].count > 0 { @pass_up(height) }

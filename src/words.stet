@@ -1,5 +1,7 @@
 // Splits text into words. Documents and phrases both go through here, so they always agree on what
 // a word is. Saved segments depend on these rules: changing them needs a new index format.
+import codec
+import sha256
 import unicode
 
 // The bytes of a text that one word takes up.
@@ -12,6 +14,7 @@ type Role =
   | attached  // continues a word but can't begin one, as an accent or a soft hyphen does
   | separator
 
+const max_spelling_size = 128
 const ascii_letters = ascii_set_where(c => c is 'a'..='z' | 'A'..='Z' | '0'..='9')
 
 fn role_of(c: Char) -> Role {
@@ -84,9 +87,16 @@ pub fn each(text: Str, visit: fn([u8])) {
       spelling.extend(fold(text[span.start..span.end]))
     }
 
+    if spelling.size > max_spelling_size { spelling = abbreviate(spelling) }
     visit(spelling)
     at = span.end
   }
+}
+
+// A gene sequence can be one word of many megabytes. As a key near a tree's root, it would slow
+// down every search.
+fn abbreviate(spelling: [u8]) -> List<u8> {
+  concat([spelling[..32].trim_partial_char(), "…", codec.hex(sha256.sha256(spelling))])
 }
 
 fn fold(word: Str) -> Text {

@@ -20,6 +20,13 @@ test "in a script without spaces, each character is a word" {
   expect joined("ﾃﾞｰﾀ") == joined("データ")
 }
 
+test "a very long word has a short spelling, which depends on all of it" {
+  sequence = "acgt".repeat(1000)
+  expect joined(sequence).size <= max_spelling_size
+  expect joined(sequence) == joined(sequence.upper_ascii())
+  expect joined("{sequence}a") != joined("{sequence}c")
+}
+
 // A segment's keys end a word with a zero byte, and a merge takes the empty word for "none yet".
 test "no word is empty or has a control byte" (text: Text) {
   for word in list(text) { expect not word.is_empty() and word.all(byte => byte >= ' ') }
