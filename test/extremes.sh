@@ -1,0 +1,32 @@
+#!/bin/sh
+# Runs the built program on a great many documents, a very long document and a very long word.
+set -eu
+
+expect_equal() {
+  [ "$1" = "$2" ] || { echo "expected '$2', but got '$1'"; exit 1; }
+}
+
+repeat() { yes "$1" | head -n "$2" | tr -d '\n'; }
+
+count() { "$PROGRAM" ix search --count "$1" | tr '\t' ' '; }
+
+check_searches() {
+  expect_equal "$(count 'gear number' | wc -l)" 499999
+  expect_equal "$(count 'number 77')" 'T77 1'
+  expect_equal "$(count 'of the heat')" 'long 1999999'
+  expect_equal "$("$PROGRAM" ix search 'of end' | cut -f 2)" 33999997
+  expect_equal "$(count "dna $(repeat ACGT 20000)")" 'gene 1'
+}
+
+"$PROGRAM" ix create
+seq 500000 | sed 's/.*/{"id": "T&", "text": "gear number &"}/' | "$PROGRAM" ix add -
+{
+  printf '{"id": "long", "text": "'; repeat 'the heat sink of ' 2000000; echo 'end"}'
+  printf '{"id": "gene", "text": "dna '; repeat acgt 20000; printf ' '; repeat a 9000000; echo '"}'
+} | "$PROGRAM" ix add -
+"$PROGRAM" ix withdraw T5
+check_searches
+
+expect_equal "$("$PROGRAM" ix merge --all)" 'merged 1, 2 into 3'
+"$PROGRAM" ix check
+check_searches
