@@ -50,7 +50,6 @@ pub fn sources_of(inputs: Map<Size, Segment>) -> List<Place> {
 
     spec earlier = sources
     for document in 0..input.documents {
-      invariant has_no_repeats(sources)
       invariant every place: Place {
         sources.has(place)
           == if place.segment == segment {

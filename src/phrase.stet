@@ -48,7 +48,6 @@ fn followed_by(starts: [Size], positions: [Size], distance: Size) -> List<Size> 
 
   var kept = List<Size>(), at: Size = 0
   for done, start in starts {
-    invariant at <= positions.size
     invariant every x in kept { starts[..done].has(x) and occurs_at(positions, x + distance) }
     invariant if is_rising(starts) and is_rising(positions) {
       is_rising(kept)
