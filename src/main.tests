@@ -14,6 +14,27 @@ test "a search lists documents by id, whichever batch they came in" with scenari
   })
 }
 
+test "every word of a phrase counts, however long it is" with scenarios {
+  with_index(() => {
+    add([("US1", "a finned heat sink")])
+    expect found("a finned heat pump") == "" and found("a finned heat sink") == "US1\t1\n"
+
+    size = each(4, 5, 9, 33, 300)
+    words = List.filled_by(size, at => "w{at}")
+    sought = words.join(" ")
+
+    // Each near miss has all of the phrase's words, but one of them is out of its place.
+    for at in [0, 1, size / 2, size - 2, size - 1] {
+      var near_miss = copy words
+      near_miss[at] = "other"
+      add([("miss-{at}", "{near_miss.join(" ")} and {words[at]}")])
+    }
+
+    add([("US2", "before {sought} after")])
+    expect ok("search '{sought}' --context 0") == "US2\t7\t…«{sought}»…\n"
+  })
+}
+
 test "a search prints a passage for each match" with scenarios {
   with_index(() => {
     add([("US2", "The Heat\nSink has fins."), ("US1", "A heat sink, or a big, flat heat-sink.")])

@@ -75,6 +75,14 @@ test "after any history, a search finds what the latest texts have" (
     }
 
     for word in Word.all { model.check([word]) }
+
+    // These phrases are as long as the texts, and all but one of each three end in a wrong word.
+    for _, words in model.texts {
+      for last in Word.all {
+        model.check(words.first_items(max(words.size - 1, 0)) + [last])
+      }
+    }
+
     for id in Id.all {
       expect run_command("ix show {id.name}").stdout == text_of(model.texts.get(id) else [])
     }

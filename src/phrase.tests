@@ -23,13 +23,7 @@ test "a phrase doesn't skip a word, change order or run into the next document" 
 
 test "matches may overlap" { expect matches([[:a, :a, :a]], [:a, :a]) == [(0, [1, 2])] }
 
-test "agrees with a scan of the texts" (
-  texts: List<List<Word>>,
-  three: [Word; 3],
-  size: u8,
-  block_size: u8,
-) {
-  sought = three[..1 + size % 3]
+fn scan(texts: [List<Word>], sought: [Word]) -> List<(Size, List<Size>)> {
   var expected = List<(Size, List<Size>)>()
   for document, text in texts {
     var at = List<Size>()
@@ -40,5 +34,36 @@ test "agrees with a scan of the texts" (
     if not at.is_empty() { expected.push((document, at)) }
   }
 
-  expect matches(texts, sought, block_size) == expected
+  expected
+}
+
+test "agrees with a scan of the texts" (
+  texts: List<List<Word>>,
+  three: [Word; 3],
+  size: u8,
+  block_size: u8,
+) {
+  sought = three[..1 + size % 3]
+  expect matches(texts, sought, block_size) == scan(texts, sought)
+}
+
+// A long phrase is seldom in a random text, so the texts are made from it.
+test "agrees with a scan, for a long phrase and its near misses" (
+  four: [Word; 4],
+  more: List<Word>,
+  around: List<Word>,
+  other: Word,
+  block_size: u8,
+) {
+  sought = four[..] + more.first_items(12)
+  var texts: List<List<Word>> = [around + sought + around + sought]
+  for at in 0..sought.size {
+    (before, after) = (sought[..at], sought[at + 1..])
+    texts.push(before + [other] + after)
+    texts.push(before + [other] + sought[at..])
+    texts.push(before)  // The phrase runs from this document into the next.
+    texts.push(sought[at..])
+  }
+
+  expect matches(texts, sought, block_size) == scan(texts, sought)
 }
