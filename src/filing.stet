@@ -26,6 +26,16 @@ pub fn add(index: Path, take input: io.Reader) -> Added {
 
 fn write_batch(staged: Path, take input: io.Reader) -> Batch {
   // Writing over a leftover could reach a live segment, if a power cut left that under both names.
+  // So the only file that's opened for writing is one that this call has made.
+  claim never uses files except [
+    files.read,
+    io.remove,
+    io.create_new,
+    io.File.resize,
+    io.File.write_at,
+    io.File.sync,
+  ]
+
   io.remove(staged, durable: false)
   var builder = Builder(tree.Writer(io.create_new(staged, replacing: none))), number = 0
   input.each_line(line => {
