@@ -35,6 +35,20 @@ test "every word of a phrase counts, however long it is" with scenarios {
   })
 }
 
+test "a phrase is found inside text that has no spaces" with scenarios {
+  with_index(() => {
+    (before, sought, after) = each(
+      ("この", "はつめい", "では"),
+      ("คำขอ", "สิทธิบัตร", "ไทย"),
+      ("ຂໍ", "ສິດທິບັດ", "ລາວ"),
+      ("សុំ", "ប៉ាតង់", "ខ្មែរ"),
+      ("ဤ", "မူပိုင်", "ခွင့်"),
+    )
+    add([("US1", "{before}{sought}{after}"), ("US2", "{before}{after}")])
+    expect ok("search {sought}") == "US1\t{before.size}\t{before}«{sought}»{after}\n"
+  })
+}
+
 test "a search prints a passage for each match" with scenarios {
   with_index(() => {
     add([("US2", "The Heat\nSink has fins."), ("US1", "A heat sink, or a big, flat heat-sink.")])

@@ -20,6 +20,21 @@ test "in a script without spaces, each character is a word" {
   expect joined("ﾃﾞｰﾀ") == joined("データ")
 }
 
+test "every script without spaces is split that way, and a letter keeps its marks" {
+  expect joined("ひらがな") == "ひ|ら|が|な"
+  expect joined("モーター") == "モ|ー|タ|ー"
+  expect joined("สิทธิบัตร") == "สิ|ท|ธิ|บั|ต|ร"  // Thai
+  expect joined("ສິດທິບັດ") == "ສິ|ດ|ທິ|ບັ|ດ"     // Lao
+  expect joined("ប៉ាតង់") == "ប៉ា|ត|ង់"         // Khmer
+  expect joined("မူပိုင်") == "မူ|ပို|င်"           // Myanmar
+}
+
+test "in other scripts, a word runs to the next space" {
+  for word in ["특허", "патент", "πατέντα", "براءة", "פטנט", "पेटेंट"] {
+    expect joined("{word} {word}") == "{word}|{word}"
+  }
+}
+
 test "a very long word has a short spelling, which depends on all of it" {
   sequence = "acgt".repeat(1000)
   expect joined(sequence).size <= max_spelling_size
