@@ -264,7 +264,8 @@ fn died_since(segments: Map<Size, Segment>, sources: [Place]) -> DocumentSet {
   dead
 }
 
-// The number here covers the segments' layout and the rules for words too.
+// The number here covers the segments' layout and the rules for words too. golden.tests fails if
+// they change under it.
 const header = "patents index 1\n"
 
 pub fn Manifest.encode(self) -> List<u8> {

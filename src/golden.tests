@@ -1,0 +1,83 @@
+// Opens an index that an earlier build wrote. If one of these tests fails, the indexes that users
+// already have would be misread. Either undo the change, or make it a new format, with a new header
+// in manifest.stet. Don't write golden/index-1 again.
+import io
+import server/scenarios { read_file_bytes, run_command, write_file }
+import ./commands { add, found, lines_of, ok, refusal }
+import ./main
+
+const saved_files = embed "../golden/index-1/"
+
+fn with_old_index(scene: fn()) {
+  scenarios.run(main.main, autostart: false, () => {
+    for (name, contents) in saved_files { write_file("ix/{name}", contents) }
+    io.make_folders("ix/incoming")  // Git keeps no empty folder.
+    scene()
+  })
+}
+
+fn check_live_documents() {
+  expect ok("search gear") == "US2\t7\tA blue «gear».\nUS5\t6\tA new «gear».\n"
+  expect ok("search 'a finned heat sink'") == "US1\t0\t«A finned heat sink».\n"
+  expect ok("search 'start again' --context 1") == "long\t406\t…x «start again»\n"
+  expect ok("show N239") == "{"x ".repeat(30)}part 239" and found("x part 239") == "N239\t1\n"
+
+  numbered = List.filled_by(140, n => 100 + n).filter(n => n != 101).map(n => "N{n}\t29\n")
+  expect found("x x") == numbered.join("") + "long\t199\n"
+  expect ok("check") == ""
+}
+
+fn check_spellings() {
+  expect found("gene {"ACGT".repeat(50)} codes") == "gene\t1\n"
+  expect found("{"k".repeat(128)} {"k".repeat(129)} x{"é".repeat(100)}") == "limits\t1\n"
+  expect found("strasse filter h2o led semiconductor café οδος") == "forms\t1\n"
+  expect ok("search '導体のデータ สิทธิ'") == "特許1\t3\t半«導体のﾃﾞｰﾀ สิทธิ»บัตร\n"
+}
+
+test "an old index gives the answers that it always did" with scenarios {
+  with_old_index(() => {
+    expect ok("status").lines() == [
+      "147 documents, 3 withdrawn",
+      "segment 1: 139 live of 140, 22,861 bytes",
+      "segment 2: 6 live of 8, 2,931 bytes",
+      "segment 3: 1 live of 4, 321 bytes",
+      "segment 5: 1 live of 1, 103 bytes",
+      `merging 1, 2, 3 into 4 after the word "gear"`,
+    ]
+
+    check_live_documents()
+    check_spellings()
+  })
+}
+
+test "a merge that an earlier build began is finished from its saved word" with scenarios {
+  with_old_index(() => {
+    expect ok("merge") == "resuming 1, 2, 3 into 4 after the word \"gear\"\nmerged 1, 2, 3 into 4\n"
+    if each(true, false) { expect ok("merge --all") == "merged 5, 4 into 6\n" }
+    check_live_documents()
+    check_spellings()
+  })
+}
+
+test "an old index's documents can be amended, and its withdrawals still hold" with scenarios {
+  with_old_index(() => {
+    expect add([("US2", "A last gear."), ("特許1", "gear")]) == "0 new, 2 amended\n"
+    expect run_command("ix add -", input: lines_of([("US3", "gear")])).stderr
+      == "patents: left out US3, which was withdrawn\n"
+    _ = ok("withdraw US5")
+    if each(true, false) { _ = ok("merge --all") }
+    expect found("gear") == "US2\t1\n特許1\t1\n" and found("blue") == "" and found("半") == ""
+  })
+}
+
+test "an index in another format is refused, and left as it is" with scenarios {
+  with_old_index(() => {
+    var newer = read_file_bytes("ix/manifest") else panic("the index has a manifest")
+    expect newer.starts_with("patents index 1\n")
+    newer["patents index ".size] = '2'
+    write_file("ix/manifest", newer)
+    command = each("create", "search gear", "withdraw US1", "merge")
+    expect refusal("ix {command}") == "ix/manifest is damaged or missing"
+    expect read_file_bytes("ix/manifest") == newer
+  })
+}
