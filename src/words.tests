@@ -1,3 +1,5 @@
+import crc
+
 fn joined(text: Str) -> Text { list(text).map(word => word.utf8_lossy()).join("|") }
 
 test "case and punctuation don't count" {
@@ -49,4 +51,29 @@ test "no word is empty or has a control byte" (text: Text) {
 
 test "a space keeps two texts' words apart" (first: Text, second: Text) {
   expect list("{first} {second}") == list(first) + list(second)
+}
+
+// Sums up how each character in a range is split and spelled, both inside a word and by itself.
+fn fingerprint(first: u32, end: u32) -> u32 {
+  var sum: u32 = 0
+  for code in first..end {
+    c = Char.of(code) else continue
+    for word in list("a{c}b {c}") {
+      expect not word.is_empty() and word.all(byte => byte >= ' ')
+      sum = crc.crc32c(crc.crc32c(sum, word), [0])
+    }
+  }
+
+  sum
+}
+
+// Saved segments hold these spellings, and positions that count these words. So if this fails, even
+// because the toolchain has newer Unicode tables, existing indexes would miss some phrases and mark
+// the wrong words of others. The numbers may only change with the header in manifest.stet.
+test "every character is split and spelled as format 1 has it" {
+  set_time_limit(120s)
+  expect fingerprint(0, 0x80) == 2129751702
+  expect fingerprint(0x80, 0x1_0000) == 2430874242
+  expect fingerprint(0x1_0000, 0x4_0000) == 1882787157
+  expect fingerprint(0x4_0000, 0x11_0000) == 792689511
 }
