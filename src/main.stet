@@ -69,6 +69,9 @@ fn run_add(index: Path, file: Path?) {
 fn run_search(index: Path, text: Str, options: Search) -> u8 {
   claim never uses files except [files.read]
 
+  // It looks for all of the words that were asked for.
+  claim before search.hits(_, sought) { sought == words.list(text) }
+
   sought = Phrase.of(words.list(text)) else fail NoWords {}
   snapshot = store.snapshot(index)
   hits = search.hits(snapshot, sought)

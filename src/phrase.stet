@@ -64,30 +64,74 @@ fn followed_by(starts: [Size], positions: [Size], distance: Size) -> List<Size> 
   kept
 }
 
-// Calls `visit` with each wanted document that has the phrase, in order, and the positions at which
-// the phrase starts in it.
-pub fn each_match<E>(
-  segment: Tree,
-  phrase: Phrase,
-  is_wanted: fn(Size) -> Bool,
-  visit: fn(Size, take List<Size>) fails E,
-) {
-  var cursors = phrase.map(word => Postings.at(segment, word))
+// A document that has the phrase, and the positions at which the phrase starts in it.
+pub data Match { document: Size, starts: List<Size> }
+
+// Returns the wanted documents that have the phrase, in order.
+pub fn matches(segment: Tree, phrase: Phrase, is_wanted: fn(Size) -> Bool) -> List<Match> {
+  claim if succeeds {
+    is_in_order(result) and every found in result { is_wanted(found.document) }
+  }
+
+  // A match is made of all of the phrase's words, and their positions are all in one document.
+  claim before starts(positions) { positions.size == phrase.size }
+  claim before starts(positions) {
+    last next_with_all_words returned some(document)
+      and every list in positions { was_read_from(document, list) }
+  }
+
+  var cursors = phrase.map(word => Postings.at(segment, word)), matched = List<Match>()
   var positions = List.filled(phrase.size, List<Size>()), first: Size = 0
   while next_with_all_words(edit cursors, phrase, first) is some(document) {
+    invariant is_in_order(matched)
+    invariant every found in matched { found.document < first and is_wanted(found.document) }
+
     first = document + 1
     if not is_wanted(document) { continue }
-    for word, cursor in cursors { cursor.read_positions(edit positions[word]) }
-    found = starts(positions)
-    if not found.is_empty() { visit(document, found) }
+    for word, cursor in cursors {
+      invariant every at in 0..word { was_read_from(document, positions[at]) }
+
+      cursor.read_positions(edit positions[word])
+    }
+
+    at = starts(positions)
+    if not at.is_empty() { matched.push(Match { document, starts: at }) }
+  }
+
+  matched
+}
+
+pub spec fn is_in_order(matched: [Match]) -> Bool {
+  every i in 0..matched.size {
+    every j in 0..i { matched[j].document < matched[i].document }
+  }
+}
+
+spec fn was_read_from(document: Size, positions: [Size]) -> Bool {
+  any Postings.read_positions(cursor, read) returned _ {
+    cursor.document() == document and read == positions
   }
 }
 
 // Moves every cursor to the first document, from `first` on, that has all of the words. They take
 // turns, so that the rarest word makes the others skip ahead.
 fn next_with_all_words(edit cursors: [Postings], phrase: Phrase, first: Size) -> Size? {
+  proved require cursors.size == phrase.size
+  claim if succeeds and result is some(document) {
+    document >= first and every cursor in cursors { cursor.document() == document }
+  }
+
   var candidate = first, agreeing = 0, word = 0
   while agreeing < phrase.size {
+    invariant candidate >= first and 0 <= word < phrase.size and 0 <= agreeing <= phrase.size
+
+    // The cursors that agree are those just before `word`, counting round from the end.
+    invariant every at, cursor in cursors {
+      if word - agreeing <= at < word or at >= word - agreeing + phrase.size {
+        cursor.document() == candidate
+      }
+    }
+
     document = try cursors[word].seek(phrase[word], candidate)
     agreeing = if document == candidate { agreeing + 1 } else { 1 }
     candidate = document

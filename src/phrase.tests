@@ -4,24 +4,16 @@ import ./words
 
 with Fs, Disk, FileInfo, FileControl = FakeDisk.new()
 
-fn matches(texts: [List<Word>], sought: [Word], block_size: u8 = 0) -> List<(Size, List<Size>)> {
-  var found = List<(Size, List<Size>)>()
-  written = segment_of(texts, block_size)
-  each_match(
-    written,
-    words.list(text_of(sought)),
-    _ => true,
-    (document, take at) => { found.push((document, at)) },
-  )
-
-  found
+fn found(texts: [List<Word>], sought: [Word], block_size: u8 = 0) -> List<(Size, List<Size>)> {
+  matched = matches(segment_of(texts, block_size), words.list(text_of(sought)), _ => true)
+  matched.map(each => (each.document, each.starts))
 }
 
 test "a phrase doesn't skip a word, change order or run into the next document" {
-  expect matches([[:a, :ab, :b], [:b, :a], [:b]], [:a, :b]) == []
+  expect found([[:a, :ab, :b], [:b, :a], [:b]], [:a, :b]) == []
 }
 
-test "matches may overlap" { expect matches([[:a, :a, :a]], [:a, :a]) == [(0, [1, 2])] }
+test "matches may overlap" { expect found([[:a, :a, :a]], [:a, :a]) == [(0, [1, 2])] }
 
 fn scan(texts: [List<Word>], sought: [Word]) -> List<(Size, List<Size>)> {
   var expected = List<(Size, List<Size>)>()
@@ -44,7 +36,7 @@ test "agrees with a scan of the texts" (
   block_size: u8,
 ) {
   sought = three[..1 + size % 3]
-  expect matches(texts, sought, block_size) == scan(texts, sought)
+  expect found(texts, sought, block_size) == scan(texts, sought)
 }
 
 // A long phrase is seldom in a random text, so the texts are made from it.
@@ -65,5 +57,5 @@ test "agrees with a scan, for a long phrase and its near misses" (
     texts.push(sought[at..])
   }
 
-  expect matches(texts, sought, block_size) == scan(texts, sought)
+  expect found(texts, sought, block_size) == scan(texts, sought)
 }

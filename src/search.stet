@@ -9,26 +9,56 @@ pub data Hit { id: Text, place: Place, starts: List<Size> }
 
 // The hits are in order of id, so that nothing about them depends on which segments they're in.
 pub fn hits(snapshot: Snapshot, sought: Phrase) -> List<Hit> {
+  // Only live texts are found, and none of them twice.
+  claim if succeeds {
+    every hit in result { snapshot.manifest.is_live(hit.place) }
+  }
+
+  claim if succeeds { has_no_repeats(result) }
+
+  claim before phrase.matches(_, passed, _) { passed == sought }
+
   var found = List<Hit>()
   for number, listed in snapshot.manifest.segments {
+    invariant has_no_repeats(found)
+    invariant every hit in found {
+      snapshot.manifest.is_live(hit.place) and not _rest.has(hit.place.segment)
+    }
+
     opened = snapshot.trees[number]
+    matched = phrase.matches(opened, sought, document => listed.is_live(document))
     var names = Fields(opened, :names)
-    phrase.each_match(
-      opened,
-      sought,
-      document => listed.is_live(document),
-      (document, take starts) => {
-        place = Place { segment: number, document }
-        found.push(Hit { id: names.read(document), place, starts })
-      },
-    )
+    spec earlier = found
+    for done, next in matched {
+      invariant has_no_repeats(found)
+      invariant every hit in found {
+        snapshot.manifest.is_live(hit.place)
+          and if hit.place.segment == number {
+            done > 0 and hit.place.document <= matched[done - 1].document
+          } else {
+            earlier.has(hit)
+          }
+      }
+
+      place = Place { segment: number, document: next.document }
+      found.push(Hit { id: names.read(next.document), place, starts: next.starts })
+    }
   }
 
   found.sort_by(hit => hit.id[..])
   found
 }
 
+spec fn has_no_repeats(hits: [Hit]) -> Bool {
+  every i in 0..hits.size {
+    every j in 0..i { hits[j].place != hits[i].place }
+  }
+}
+
 pub fn text_at(snapshot: Snapshot, place: Place) -> Text {
+  // No command reads a text that has been replaced or withdrawn.
+  proved require snapshot.manifest.is_live(place)
+
   var texts = Fields(snapshot.trees[place.segment], :texts, place.document)
   texts.read(place.document)
 }

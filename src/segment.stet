@@ -177,6 +177,8 @@ pub inline fn Postings.next(edit self) {
 // Moves to the first document from `first` on that has `word`, and returns it. The cursor has to
 // have started at that word.
 pub fn Postings.seek(edit self, word: [u8], first: Size) -> Size? {
+  claim if succeeds and result is some(document) { document >= first and @document() == document }
+
   key = try @cursor.key()
   if Int(key.load_be64(key.size - number_size)) < first {
     @cursor.seek(chunk_key(word, first))
