@@ -4,6 +4,9 @@
 import bytes { Bytes }
 import crc
 import ./document_set { DocumentSet }
+import ./names {
+  Names, are_live_texts, copies_ids, has_live_text, is_sound, takes_batch, withdraws,
+}
 import ./tree
 
 // `dead` has the documents that have been replaced or withdrawn. The others are live.
@@ -32,7 +35,7 @@ pub data Progress { stage: Stage = :texts(0), draft: tree.Draft = tree.Draft {} 
 // to copy and how to number them, whatever is replaced or withdrawn meanwhile.
 pub data Merge { inputs: Map<Size, Segment>, output: Size, progress: Progress }
 
-fn is_live_in(segments: Map<Size, Segment>, place: Place) -> Bool {
+pub fn is_live_in(segments: Map<Size, Segment>, place: Place) -> Bool {
   segments.get(place.segment) is some(segment) and segment.is_live(place.document)
 }
 
@@ -131,6 +134,14 @@ pub fn Manifest.add_batch(edit self, root: tree.Root, ids: [Text], replaced: [Pl
     }
   }
 
+  claim every names: Names {
+    if is_sound(old self, names)
+        and names.ids_in(old @next_number) == ids
+        and are_live_texts(replaced, ids, old self, names) {
+      is_sound(self, names) and takes_batch(old self, self, names, ids)
+    }
+  }
+
   @retire(replaced)
   dead = dead_on_arrival(ids, @withdrawn)
   @segments[@next_number] = Segment { root, documents: ids.size, dead }
@@ -159,7 +170,7 @@ fn dead_on_arrival(ids: [Text], withdrawn: Set<Text>) -> DocumentSet {
   dead
 }
 
-spec fn comes_again(ids: [Text], document: Size) -> Bool {
+pub spec fn comes_again(ids: [Text], document: Size) -> Bool {
   document < ids.size and any later in document + 1..ids.size { ids[later] == ids[document] }
 }
 
@@ -171,6 +182,12 @@ pub fn Manifest.withdraw(edit self, ids: [Text], places: [Place]) {
 
   claim every place: Place {
     @is_live(place) == ((old self).is_live(place) and not places.has(place))
+  }
+
+  claim every names: Names {
+    if is_sound(old self, names) and are_live_texts(places, ids, old self, names) {
+      is_sound(self, names) and withdraws(old self, self, names, ids)
+    }
   }
 
   @retire(places)
@@ -194,6 +211,9 @@ fn Manifest.retire(edit self, places: [Place]) {
 
 pub fn Manifest.begin_merge(edit self, numbers: [Size]) {
   claim identical(@segments, old @segments)
+  claim every names: Names {
+    if is_sound(old self, names) { is_sound(self, names) }
+  }
 
   inputs = @segments.filter((number, _) => numbers.has(number))
   @merge = Merge { inputs, output: @next_number, progress: Progress {} }
@@ -202,6 +222,9 @@ pub fn Manifest.begin_merge(edit self, numbers: [Size]) {
 
 pub fn Manifest.save_progress(edit self, take progress: Progress) {
   claim identical(@segments, old @segments)
+  claim every names: Names {
+    if is_sound(old self, names) { is_sound(self, names) }
+  }
 
   edit merge = @merge else panic("only the run that holds the merge lock ends a merge")
   merge.progress = progress
@@ -209,6 +232,9 @@ pub fn Manifest.save_progress(edit self, take progress: Progress) {
 
 pub fn Manifest.abandon_merge(edit self) {
   claim identical(@segments, old @segments)
+  claim every names: Names {
+    if is_sound(old self, names) { is_sound(self, names) }
+  }
 
   @merge = none
 }
@@ -239,6 +265,21 @@ pub fn Manifest.finish_merge(edit self, root: tree.Root) {
         } else {
           (old self).is_live(place) and not merge.inputs.has(place.segment)
         }
+      }
+    }
+  }
+
+  claim every names: Names {
+    if is_sound(old self, names) and old @merge is some(merge) and copies_ids(merge, names) {
+      is_sound(self, names)
+    }
+  }
+
+  // No id gains or loses a text.
+  claim every names: Names {
+    if old @merge is some(merge) and copies_ids(merge, names) {
+      every id: Text {
+        has_live_text(self, names, id) == has_live_text(old self, names, id)
       }
     }
   }

@@ -1,0 +1,95 @@
+// The rules about ids, as words for claims. Nothing here is compiled.
+//
+// A manifest knows texts only by their places. Which id a text has is in its segment's file, which
+// a proof can't see. So a claim about ids is made for every `Names` that agrees with the files. One
+// `Names` does for an index's whole life, since a listed segment never changes and its number is
+// never used again.
+import ./manifest { Manifest, Merge, Place, Segment, comes_again, is_live_in, sources_of }
+
+// The ids of each segment's documents, in order.
+pub spec data Names { by_segment: SpecMap<Size, List<Text>> }
+
+pub spec fn Names.ids_in(self, segment: Size) -> [Text] { @by_segment.get(segment) else [] }
+
+pub spec fn Names.id_at(self, place: Place) -> Text? { @ids_in(place.segment).get(place.document) }
+
+pub spec fn Names.is_one_of(self, ids: [Text], place: Place) -> Bool {
+  @id_at(place) is some(id) and ids.has(id)
+}
+
+// What every manifest has to keep to.
+pub spec fn is_sound(manifest: Manifest, names: Names) -> Bool {
+  has_one_text_per_id(manifest.segments, names)
+    and has_no_withdrawn_text(manifest, names)
+    and is_findable(manifest, names)
+    and if manifest.merge is some(merge) { has_one_text_per_id(merge.inputs, names) }
+}
+
+pub spec fn has_one_text_per_id(segments: Map<Size, Segment>, names: Names) -> Bool {
+  every one: Place {
+    every other: Place {
+      if is_live_in(segments, one) and is_live_in(segments, other) and one != other {
+        names.id_at(one) != names.id_at(other)
+      }
+    }
+  }
+}
+
+pub spec fn has_no_withdrawn_text(manifest: Manifest, names: Names) -> Bool {
+  every place: Place {
+    if manifest.is_live(place) {
+      names.id_at(place) is some(id) and not manifest.withdrawn.has(id)
+    }
+  }
+}
+
+// Looking up an id in a segment leads to the last document that has it, so no other may be live.
+pub spec fn is_findable(manifest: Manifest, names: Names) -> Bool {
+  every place: Place {
+    if manifest.is_live(place) { not comes_again(names.ids_in(place.segment), place.document) }
+  }
+}
+
+// `places` are the live texts of these ids, and no others.
+pub spec fn are_live_texts(places: [Place], ids: [Text], manifest: Manifest, names: Names) -> Bool {
+  every place: Place {
+    places.has(place) == (manifest.is_live(place) and names.is_one_of(ids, place))
+  }
+}
+
+// The merge's output has the ids of the documents that it set out to copy.
+pub spec fn copies_ids(merge: Merge, names: Names) -> Bool {
+  names.ids_in(merge.output).size == sources_of(merge.inputs).size
+    and every document, source in sources_of(merge.inputs) {
+      names.id_at(Place { segment: merge.output, document }) == names.id_at(source)
+    }
+}
+
+pub spec fn has_live_text(manifest: Manifest, names: Names, id: Text) -> Bool {
+  any place: Place { manifest.is_live(place) and names.id_at(place) == id }
+}
+
+// `after` is `before` with a batch of these ids. Each id's last text in the batch is now its only
+// live one, unless the id was withdrawn, and no other id's text has changed.
+pub spec fn takes_batch(before: Manifest, after: Manifest, names: Names, ids: [Text]) -> Bool {
+  after.withdrawn == before.withdrawn and every place: Place {
+    after.is_live(place)
+      == if place.segment == before.next_number {
+        place.document < ids.size
+          and not comes_again(ids, place.document)
+          and not before.withdrawn.has(ids[place.document])
+      } else {
+        before.is_live(place) and not names.is_one_of(ids, place)
+      }
+  }
+}
+
+// `after` is `before` with these ids withdrawn. Their texts have died, and no others have.
+pub spec fn withdraws(before: Manifest, after: Manifest, names: Names, ids: [Text]) -> Bool {
+  every id: Text {
+    after.withdrawn.has(id) == (before.withdrawn.has(id) or ids.has(id))
+  }
+    and every place: Place {
+      after.is_live(place) == (before.is_live(place) and not names.is_one_of(ids, place))
+    }
+}
