@@ -3,6 +3,9 @@ import io
 import json
 import ./batch { Batch, Builder, Document }
 import ./manifest { Manifest, Place }
+import ./names {
+  Names, are_live_texts, is_sound, is_text_of, lookups_agree, takes_batch, withdraws,
+}
 import ./segment { Ids }
 import ./store
 import ./tree
@@ -52,13 +55,24 @@ fn write_batch(staged: Path, take input: io.Reader) -> Batch {
 }
 
 fn commit(index: Path, staged: Path, written: Batch) -> Added {
+  // What's saved is the manifest that was loaded, with this batch's texts in place of earlier ones.
+  claim before store.save(_, saved) {
+    last store.load returned loaded and every names: Names {
+      if lookups_agree(names)
+          and is_sound(loaded, names)
+          and names.ids_in(loaded.next_number) == written.ids {
+        takes_batch(loaded, saved, names, written.ids)
+      }
+    }
+  }
+
   if written.ids.is_empty() {
     io.remove(staged)
     return Added {}
   }
 
-  ids = batch.last_documents(written.ids).keys()
   store.change(index, (edit latest) => {
+    ids = sorted_once_each(written.ids)
     replaced = live_places(index, latest, ids).values()
     io.rename(staged, store.segment_path(index, latest.next_number))
     latest.add_batch(written.root, written.ids, replaced)
@@ -67,9 +81,24 @@ fn commit(index: Path, staged: Path, written: Batch) -> Added {
   })
 }
 
+fn sorted_once_each(ids: [Text]) -> List<Text> {
+  claim result.is_sorted() and every id: Text { result.has(id) == ids.has(id) }
+
+  var sorted = ids.sorted()
+  sorted.dedup()
+  sorted
+}
+
 // Withdraws all of the documents, or none. An id that was never filed is refused, since it's most
 // likely mistyped, and a withdrawal is final.
 pub fn withdraw(index: Path, ids: [Text]) {
+  // What's saved is the manifest that was loaded, without these ids' texts.
+  claim before store.save(_, saved) {
+    last store.load returned loaded and every names: Names {
+      if lookups_agree(names) and is_sound(loaded, names) { withdraws(loaded, saved, names, ids) }
+    }
+  }
+
   store.change(index, (edit latest) => {
     places = live_places(index, latest, ids.sorted())
     for id in ids {
@@ -82,15 +111,53 @@ pub fn withdraw(index: Path, ids: [Text]) {
 
 // Finds the live text of each id that has one. The ids have to be sorted.
 fn live_places(index: Path, latest: Manifest, ids: [Text]) -> Map<Text, Place> {
+  claim every names: Names {
+    if succeeds and ids.is_sorted() and lookups_agree(names) and is_sound(latest, names) {
+      are_live_texts(result.values(), ids, latest, names)
+    }
+  }
+
   var places = Map<Text, Place>()
   for number, listed in latest.segments {
-    opened = store.open_tree(index, number, listed.root)
-    var known = Ids(opened)
-    for id in ids {
-      document = known.find(id) else continue
+    invariant every names: Names {
+      if ids.is_sorted() and lookups_agree(names) and is_sound(latest, names) {
+        every id: Text {
+          every place: Place {
+            (places.get(id) == place)
+              == (ids.has(id)
+                and is_text_of(latest, names, id, place)
+                and not _rest.has(place.segment))
+          }
+        }
+      }
+    }
+
+    spec earlier = places
+    found = look_up(index, number, listed.root, ids)
+    for id, document in found {
+      invariant every other: Text {
+        places.get(other)
+          == if found.get(other) is some(at) and listed.is_live(at) and not _rest.has(other) {
+            Place { segment: number, document: at }
+          } else {
+            earlier.get(other)
+          }
+      }
+
       if listed.is_live(document) { places[id] = Place { segment: number, document } }
     }
   }
 
   places
+}
+
+// Returns the last document with each of these ids that a segment has, whether it's live or not.
+fn look_up(index: Path, number: Size, root: tree.Root, ids: [Text]) -> Map<Text, Size> {
+  opened = store.open_tree(index, number, root)
+  var known = Ids(opened), found = Map<Text, Size>()
+  for id in ids {
+    if known.find(id) is some(document) { found[id] = document }
+  }
+
+  found
 }

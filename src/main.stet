@@ -7,6 +7,7 @@ import system
 import ./damage { Damaged }
 import ./filing { BadLine, UnknownId }
 import ./merging { Abandoned, Allowance, describe, describe_progress }
+import ./names { stays_sound }
 import ./passage
 import ./phrase { Phrase }
 import ./search
@@ -15,6 +16,11 @@ import ./words
 
 // The claims on `change` and its sweep cover every removal of a segment.
 claim never uses store.remove_segment except [store.change]
+
+// Whatever the command, the manifest that it saves gives an id at most one live text, and a
+// withdrawn id none, if those that it loaded did.
+claim before store.save(_, saved) inside store.change, store.create { stays_sound(saved) }
+claim never uses io.save except [store.save]
 
 // Searches patent filings for exact phrases. INDEX is the folder that holds the index.
 data Options { index: cli.File, command: Command }

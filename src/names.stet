@@ -4,7 +4,9 @@
 // a proof can't see. So a claim about ids is made for every `Names` that agrees with the files. One
 // `Names` does for an index's whole life, since a listed segment never changes and its number is
 // never used again.
+import ./filing
 import ./manifest { Manifest, Merge, Place, Segment, comes_again, is_live_in, sources_of }
+import ./store
 
 // The ids of each segment's documents, in order.
 pub spec data Names { by_segment: SpecMap<Size, List<Text>> }
@@ -59,14 +61,19 @@ pub spec fn are_live_texts(places: [Place], ids: [Text], manifest: Manifest, nam
 
 // The merge's output has the ids of the documents that it set out to copy.
 pub spec fn copies_ids(merge: Merge, names: Names) -> Bool {
-  names.ids_in(merge.output).size == sources_of(merge.inputs).size
-    and every document, source in sources_of(merge.inputs) {
+  if sources_of(merge.inputs) returns sources {
+    names.ids_in(merge.output).size == sources.size and every document, source in sources {
       names.id_at(Place { segment: merge.output, document }) == names.id_at(source)
     }
+  }
+}
+
+pub spec fn is_text_of(manifest: Manifest, names: Names, id: Text, place: Place) -> Bool {
+  manifest.is_live(place) and names.id_at(place) == id
 }
 
 pub spec fn has_live_text(manifest: Manifest, names: Names, id: Text) -> Bool {
-  any place: Place { manifest.is_live(place) and names.id_at(place) == id }
+  any place: Place { is_text_of(manifest, names, id, place) }
 }
 
 // `after` is `before` with a batch of these ids. Each id's last text in the batch is now its only
@@ -92,4 +99,39 @@ pub spec fn withdraws(before: Manifest, after: Manifest, names: Names, ids: [Tex
     and every place: Place {
       after.is_live(place) == (before.is_live(place) and not names.is_one_of(ids, place))
     }
+}
+
+// If the manifests that have been loaded so far were sound, so is this one.
+pub spec fn stays_sound(saved: Manifest) -> Bool {
+  every names: Names {
+    if files_agree(names) and every store.load returned loaded { is_sound(loaded, names) } {
+      is_sound(saved, names)
+    }
+  }
+}
+
+// What the proofs take on trust, and only tests check: lookups find the ids that a segment has, a
+// batch's segment has the batch's ids, and a merge's output has those of its sources.
+spec fn files_agree(names: Names) -> Bool {
+  lookups_agree(names)
+    and every Manifest.add_batch(after, _, ids, _) returned _ {
+      names.ids_in(after.next_number - 1) == ids
+    }
+    and every store.load returned loaded {
+      if loaded.merge is some(merge) { copies_ids(merge, names) }
+    }
+}
+
+// Each lookup of sorted ids has found just the last document with each id that the segment has.
+pub spec fn lookups_agree(names: Names) -> Bool {
+  every filing.look_up(_, segment, _, ids) returned found {
+    not ids.is_sorted() or every id: Text {
+      every document: Size {
+        (found.get(id) == document)
+          == (ids.has(id)
+            and names.id_at(Place { segment, document }) == id
+            and not comes_again(names.ids_in(segment), document))
+      }
+    }
+  }
 }
