@@ -4,9 +4,7 @@
 import bytes { Bytes }
 import crc
 import ./document_set { DocumentSet }
-import ./names {
-  Names, are_live_texts, copies_ids, has_live_text, is_sound, takes_batch, withdraws,
-}
+import ./names { Names, are_live_texts, copies_ids, is_sound, keeps_ids, takes_batch, withdraws }
 import ./tree
 
 // `dead` has the documents that have been replaced or withdrawn. The others are live.
@@ -276,13 +274,7 @@ pub fn Manifest.finish_merge(edit self, root: tree.Root) {
   }
 
   // No id gains or loses a text.
-  claim every names: Names {
-    if old @merge is some(merge) and copies_ids(merge, names) {
-      every id: Text {
-        has_live_text(self, names, id) == has_live_text(old self, names, id)
-      }
-    }
-  }
+  claim keeps_ids(old self, self)
 
   merge = @merge.take() else panic("only the run that holds the merge lock ends a merge")
   sources = sources_of(merge.inputs)

@@ -4,6 +4,7 @@ import io
 import ./copier { Copier }
 import ./damage { Damaged }
 import ./manifest { Manifest, Merge, Progress }
+import ./names { keeps_ids }
 import ./policy { Goal }
 import ./segment
 import ./store
@@ -19,6 +20,9 @@ pub type Event = resumed(Merge) | paused(Merge) | finished(Merge)
 
 // Carries on with an interrupted merge, if there is one, and then merges until `goal` is reached.
 pub fn run(index: Path, goal: Goal, edit allowance: Allowance, tell: fn(Event)) {
+  // No step of a merge gives an id a text, or takes one away.
+  claim before store.save(_, saved) { last store.load returned loaded and keeps_ids(loaded, saved) }
+
   _turn = io.lock("{index}/segments/")
   if store.load(index).merge is some(merge) { tell(:resumed(merge)) }
   while allowance.steps != 0 and next_merge(index, goal) is some(merge) {

@@ -76,6 +76,17 @@ pub spec fn has_live_text(manifest: Manifest, names: Names, id: Text) -> Bool {
   any place: Place { is_text_of(manifest, names, id, place) }
 }
 
+// The same ids have live texts in both, if any merge has copied the right ids.
+pub spec fn keeps_ids(before: Manifest, after: Manifest) -> Bool {
+  every names: Names {
+    if (if before.merge is some(merge) { copies_ids(merge, names) }) {
+      every id: Text {
+        has_live_text(after, names, id) == has_live_text(before, names, id)
+      }
+    }
+  }
+}
+
 // `after` is `before` with a batch of these ids. Each id's last text in the batch is now its only
 // live one, unless the id was withdrawn, and no other id's text has changed.
 pub spec fn takes_batch(before: Manifest, after: Manifest, names: Names, ids: [Text]) -> Bool {

@@ -1,5 +1,6 @@
 // Finds a phrase in the whole index.
 import ./manifest { Place }
+import ./names { Names, is_sound }
 import ./phrase { Phrase }
 import ./segment { Fields, Ids }
 import ./store { Snapshot }
@@ -16,6 +17,17 @@ pub fn hits(snapshot: Snapshot, sought: Phrase) -> List<Hit> {
 
   claim if succeeds { has_no_repeats(result) }
 
+  // So if the ids that it reads are right, none is a withdrawn one, and none is listed twice.
+  claim every names: Names {
+    if succeeds
+        and is_sound(snapshot.manifest, names)
+        and every hit in result { names.id_at(hit.place) == hit.id } {
+      every i, hit in result {
+        not snapshot.manifest.withdrawn.has(hit.id) and every j in 0..i { result[j].id != hit.id }
+      }
+    }
+  }
+
   claim before phrase.matches(_, passed, _) { passed == sought }
 
   var found = List<Hit>()
@@ -27,7 +39,7 @@ pub fn hits(snapshot: Snapshot, sought: Phrase) -> List<Hit> {
 
     opened = snapshot.trees[number]
     matched = phrase.matches(opened, sought, document => listed.is_live(document))
-    var names = Fields(opened, :names)
+    var ids = Fields(opened, :names)
     spec earlier = found
     for done, next in matched {
       invariant has_no_repeats(found)
@@ -41,7 +53,7 @@ pub fn hits(snapshot: Snapshot, sought: Phrase) -> List<Hit> {
       }
 
       place = Place { segment: number, document: next.document }
-      found.push(Hit { id: names.read(next.document), place, starts: next.starts })
+      found.push(Hit { id: ids.read(next.document), place, starts: next.starts })
     }
   }
 
