@@ -81,6 +81,15 @@ test "whatever fails, a merge goes back no further than its last saved word" wit
   })
 }
 
+test "a power cut in a merge's first step doesn't save progress without its file" with scenarios {
+  with_index(() => {
+    add([("US1", "alpha beta ".repeat(500)), ("US2", "gamma")])
+    _ = ok("withdraw US2")
+    _ = simulate(only: [:power_loss], () => run_command("ix merge --all --steps 1 --step-bytes 1"))
+    expect ok("merge --all").ends_with("merged 1 into 2\n") and found("alpha beta") == "US1\t500\n"
+  })
+}
+
 test "a killed merge's switch isn't half undone by a power cut during the next run" with scenarios {
   with_filings(true, () => {
     before = ok("search alpha")
@@ -106,6 +115,15 @@ test "two commands at once act as if one ran after the other" (first: Command, s
     with scenarios {
   set_time_limit(120s)
   with_filings(true, () => check_concurrent(first.arguments, second.arguments, reads: searches))
+}
+
+test "a search carries on when a merge swaps one segment for another" with scenarios {
+  with_index(() => {
+    add([("US1", "alpha beta"), ("US2", "alpha")])
+    _ = ok("withdraw US2")
+    merge_as_far_as("beta")
+    check_concurrent("ix search alpha", "ix merge", reads: searches)
+  })
 }
 
 test "a search during a merge, a batch and a withdrawal sees one committed state" with scenarios {

@@ -185,6 +185,44 @@ test "a damaged or missing file is reported, and nothing is removed" with scenar
   })
 }
 
+test "damage anywhere in a segment is found by check, and never changes an answer" with scenarios {
+  set_time_limit(120s)
+  with_index(() => {
+    // The texts and the postings each fill several blocks, so a search reads only some of the file.
+    add([("US1", "alpha beta ".repeat(4200)), ("US2", "beta gamma"), ("US3", "gamma")])
+    add([("US3", "gamma delta")])
+    commands = ["search 'beta gamma'", "search -c alpha", "search delta", "show US2", "show US3"]
+    answers = commands.map(command => CommandResult { stdout: ok(command) })
+
+    path = each("ix/segments/1", "ix/segments/2")
+    intact = read_file_bytes(path) else panic("the index has this file")
+    reported = CommandResult { exit_code: 2, stderr: "patents: {path} is damaged or missing\n" }
+    for part in 0..=30 {
+      var contents = copy intact
+      contents[(intact.size - 1) * part / 30] ^= 1
+      write_file(path, contents)
+      expect refusal("ix check") == "{path} is damaged"
+      for at, command in commands {
+        result = run_command("ix {command}")
+        expect result == answers[at] or result == reported
+      }
+    }
+  })
+}
+
+test "check names every damaged segment, even one that's a good copy of another" with scenarios {
+  with_index(() => {
+    add_four_batches()
+    other = read_file_bytes("ix/segments/2") else panic("the index has this file")
+    for number in [1, 3, 4] { write_file("ix/segments/{number}", other) }
+    expect refusal("ix check").lines() == [
+      "ix/segments/1 is damaged",
+      "patents: ix/segments/3 is damaged",
+      "patents: ix/segments/4 is damaged",
+    ]
+  })
+}
+
 test "a batch with a wrong line adds nothing" with scenarios {
   with_index(() => {
     wrong = each(
