@@ -38,3 +38,9 @@ test "an id that comes twice leads to its last document" {
 test "an id is one line of visible text" {
   expect is_id("US 1,234/B2") and not is_id(each("", "a\tb", "a\u{0}", "\u{9b}"))
 }
+
+// A segment's keys rely on this, since a merge resumes just past an id by adding the byte 1.
+test "no control character can be in an id" {
+  code = u32(each(0..0x100))
+  expect is_id("US{try Char.of(code)}1") == (0x20 <= code < 0x7f or code >= 0xa0)
+}

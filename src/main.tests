@@ -59,6 +59,27 @@ test "a search prints a passage for each match" with scenarios {
   })
 }
 
+test "a limit counts documents, and a passage has six words on each side" with scenarios {
+  with_index(() => {
+    add([("US1", "gear and gear"), ("US2", "1 2 3 4 5 6 7 gear 1 2 3 4 5 6 7"), ("US3", "gear")])
+    expect ok("search gear --limit 2").lines() == [
+      "US1\t0\t«gear» and gear",
+      "US1\t9\tgear and «gear»",
+      "US2\t14\t…2 3 4 5 6 7 «gear» 1 2 3 4 5 6…",
+    ]
+  })
+}
+
+test "ids are compared and sorted by their bytes" with scenarios {
+  with_index(() => {
+    add([("us1", "gear"), ("É1", "gear"), ("US2", "gear")])
+    expect add([("US10", "gear"), ("US1 ", "gear"), ("US1", "gear")]) == "3 new, 0 amended\n"
+    _ = ok("withdraw US1")
+    if each(true, false) { _ = ok("merge --all") }
+    expect found("gear") == "US1 \t1\nUS10\t1\nUS2\t1\nus1\t1\nÉ1\t1\n"
+  })
+}
+
 test "show prints the latest text exactly" with scenarios {
   with_index(() => {
     add([("US1", "first"), ("US2", "gone")])

@@ -16,6 +16,15 @@ test "a passage is one line, and safe to print" {
   expect lines("\n a\r\n\tb \u{1b}[2J\n", [1], 2, 9) == ["2 «a b» [2J"]
 }
 
+test "no control character or line separator reaches a passage" {
+  for code in List.filled_by(0x20, n => n)
+      + List.filled_by(0x21, n => 0x7f + n)
+      + [0x2028, 0x2029] {
+    c = try Char.of(u32(code))
+    expect lines("a{c}b", [1], 1, 9) == ["0 «a» b"]
+  }
+}
+
 test "the marked words are the match's" (text: Text, pick: u8, context: u8) {
   all = words.list(text)
   if all.is_empty() { return }
