@@ -99,6 +99,8 @@ fn run_search(index: Path, text: Str, options: Search) -> u8 {
 }
 
 fn run_show(index: Path, id: Str) -> u8 {
+  claim never uses files except [files.read]
+
   snapshot = store.snapshot(index)
   text = search.text_of(snapshot, id) else {
     reason = if snapshot.manifest.withdrawn.has(id) { "was withdrawn" } else { "was never filed" }
@@ -121,6 +123,8 @@ fn run_merge(index: Path, options: Merge) {
 }
 
 fn run_status(index: Path) {
+  claim never uses files except [files.read]
+
   latest = store.load(index)
   live = latest.segments.values().sum(listed => listed.live_count())
   Console.print("{live.with_noun("document", "documents")}, {latest.withdrawn.size} withdrawn")
@@ -133,6 +137,8 @@ fn run_status(index: Path) {
 }
 
 fn run_check(index: Path) -> u8 {
+  claim never uses files except [files.read]
+
   var exit_code: u8 = 0
   for _, opened in store.snapshot(index).trees {
     opened.verify() catch Damaged(damage) {
