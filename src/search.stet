@@ -1,7 +1,7 @@
 // Finds a phrase in the whole index.
 import ./manifest { Place }
 import ./names { Names, is_sound }
-import ./phrase { Phrase }
+import ./phrase { Match, Phrase }
 import ./segment { Fields, Ids }
 import ./store { Snapshot }
 
@@ -41,19 +41,21 @@ pub fn hits(snapshot: Snapshot, sought: Phrase) -> List<Hit> {
     matched = phrase.matches(opened, sought, document => listed.is_live(document))
     var ids = Fields(opened, :names)
     spec earlier = found
-    for done, next in matched {
+    spec all_matched = matched
+    for done, next in take matched {
       invariant has_no_repeats(found)
       invariant every hit in found {
         snapshot.manifest.is_live(hit.place)
           and if hit.place.segment == number {
-            done > 0 and hit.place.document <= matched[done - 1].document
+            done > 0 and hit.place.document <= all_matched[done - 1].document
           } else {
             earlier.has(hit)
           }
       }
 
-      place = Place { segment: number, document: next.document }
-      found.push(Hit { id: ids.read(next.document), place, starts: next.starts })
+      Match { document, starts } = take next
+      place = Place { segment: number, document }
+      found.push(Hit { id: ids.read(document), place, starts })
     }
   }
 
