@@ -94,6 +94,14 @@ pub type Manifest {
     }
   }
 
+  // A segment that has gone never comes back, and its number isn't given to another.
+  claim every method { @next_number >= old @next_number }
+  claim every method {
+    every number: Size {
+      if @needs_file(number) { (old self).needs_file(number) or number >= old @next_number }
+    }
+  }
+
   claim every method { revives_nothing(old self, self) }
   claim every method {
     every id in old @withdrawn { @withdrawn.has(id) }
