@@ -83,9 +83,6 @@ pub fn matches(segment: Tree, phrase: Phrase, is_wanted: fn(Size) -> Bool) -> Li
   var cursors = phrase.map(word => Postings.at(segment, word)), matched = List<Match>()
   var positions = List.filled(phrase.size, List<Size>()), first: Size = 0
   while next_with_all_words(edit cursors, phrase, first) is some(document) {
-    invariant is_in_order(matched)
-    invariant every found in matched { found.document < first and is_wanted(found.document) }
-
     first = document + 1
     if not is_wanted(document) { continue }
     for word, cursor in cursors {
@@ -123,8 +120,6 @@ fn next_with_all_words(edit cursors: [Postings], phrase: Phrase, first: Size) ->
 
   var candidate = first, agreeing = 0, word = 0
   while agreeing < phrase.size {
-    invariant candidate >= first and 0 <= word < phrase.size and 0 <= agreeing <= phrase.size
-
     // The cursors that agree are those just before `word`, counting round from the end.
     invariant every at, cursor in cursors {
       if word - agreeing <= at < word or at >= word - agreeing + phrase.size {

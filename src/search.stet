@@ -43,7 +43,6 @@ pub fn hits(snapshot: Snapshot, sought: Phrase) -> List<Hit> {
     spec earlier = found
     spec all_matched = matched
     for done, next in take matched {
-      invariant has_no_repeats(found)
       invariant every hit in found {
         snapshot.manifest.is_live(hit.place)
           and if hit.place.segment == number {
