@@ -55,6 +55,8 @@ fn write_batch(staged: Path, take input: io.Reader) -> Batch {
 }
 
 fn commit(index: Path, staged: Path, written: Batch) -> Added {
+  claim if succeeds and not written.ids.is_empty() { store.save returned _ }
+
   // What's saved is the manifest that was loaded, with this batch's texts in place of earlier ones.
   claim before store.save(_, saved) {
     last store.load returned loaded and every names: Names {
@@ -92,6 +94,8 @@ fn sorted_once_each(ids: [Text]) -> List<Text> {
 // Withdraws all of the documents, or none. An id that was never filed is refused, since it's most
 // likely mistyped, and a withdrawal is final.
 pub fn withdraw(index: Path, ids: [Text]) {
+  claim if succeeds { store.save returned _ }
+
   // What's saved is the manifest that was loaded, without these ids' texts.
   claim before store.save(_, saved) {
     last store.load returned loaded and every names: Names {

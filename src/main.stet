@@ -20,6 +20,14 @@ claim never uses store.remove_segment except [store.change]
 // Whatever the command, the manifest that it saves gives an id at most one live text, and a
 // withdrawn id none, if those that it loaded did.
 claim before store.save(_, saved) inside store.change, store.create { stays_sound(saved) }
+
+// Nor does it forget a withdrawal, even by replacing the whole manifest.
+claim before store.save(_, saved) inside store.change, store.create {
+  every store.load returned loaded {
+    every id in loaded.withdrawn { saved.withdrawn.has(id) }
+  }
+}
+
 claim never uses io.save except [store.save]
 
 // Searches patent filings for exact phrases. INDEX is the folder that holds the index.

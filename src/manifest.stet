@@ -216,6 +216,10 @@ fn Manifest.retire(edit self, places: [Place]) {
 }
 
 pub fn Manifest.begin_merge(edit self, numbers: [Size]) {
+  claim @merge is some(merge) and every number: Size {
+    merge.inputs.has(number) == (numbers.has(number) and @segments.has(number))
+  }
+
   claim identical(@segments, old @segments)
   claim every names: Names {
     if is_sound(old self, names) { is_sound(self, names) }
@@ -227,6 +231,7 @@ pub fn Manifest.begin_merge(edit self, numbers: [Size]) {
 }
 
 pub fn Manifest.save_progress(edit self, take progress: Progress) {
+  claim @merge is some(merge) and merge.progress == progress
   claim identical(@segments, old @segments)
   claim every names: Names {
     if is_sound(old self, names) { is_sound(self, names) }
@@ -237,6 +242,7 @@ pub fn Manifest.save_progress(edit self, take progress: Progress) {
 }
 
 pub fn Manifest.abandon_merge(edit self) {
+  claim @merge is none
   claim identical(@segments, old @segments)
   claim every names: Names {
     if is_sound(old self, names) { is_sound(self, names) }
