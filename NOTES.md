@@ -15,6 +15,8 @@
 5. A batch or a withdrawal takes effect whole or not at all. Once it's reported, no crash loses it.
 6. An interrupted merge picks up at the last saved word.
 7. A damaged file is reported, and never gives a wrong answer.
+8. An index that an earlier build wrote gives the same answers. The segments' layout and the rules
+   for words change only with the number in the manifest's header.
 
 ## Other rules
 - A word is a run of letters and digits. Case, ligatures, subscripts, full-width forms and soft
@@ -37,4 +39,5 @@
   the index as it was at one moment.
 - A search opens every segment, so it fails if there are more than the system's limit on open
   files. `merge` still works then.
+- An index whose header has another number is refused as damaged, and left as it is.
 - `create` on an existing index succeeds, and keeps all that's in it.

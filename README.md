@@ -44,27 +44,53 @@ four of those takes 6 s and a few MB. Counting a phrase's matches in them takes 
 the two commonest words. The index is about 1.4 times the size of its texts.
 
 ## What's proved
-- No change to a manifest brings a replaced or withdrawn text back to life, or forgets a withdrawal.
-- Of a batch's texts for an id, just the last one counts, and none if the id was withdrawn. A batch
-  or a withdrawal retires exactly the earlier texts that were found for it. Finding them is only
-  tested.
+A text is *live* until it's replaced or withdrawn. A proof can't see inside a segment's file, so the
+first three points hold if the files have the ids that they should: a batch's segment has the
+batch's ids, a merge's output has its sources' ids, and looking an id up in a segment finds the last
+document that has it. Those three things are only tested, and so is that a saved manifest reads
+back. src/names.stet has the exact words.
+
+- An id has at most one live text, and a withdrawn id has none. That's true of a new index, and no
+  command saves a manifest that breaks it.
+- In the manifest that a batch saves, its last text for each id is the live one, unless the id was
+  withdrawn. In the one that a withdrawal saves, its ids are withdrawn and have no live text.
+  Neither changes any other id's text. Reading the batch's lines is only tested.
+- No step of a merge gives an id a live text or takes one away.
+- No change to a manifest brings a replaced or withdrawn text back to life, forgets a withdrawal, or
+  uses a segment's number again.
 - A merge plans one copy of each text that was live when it began. At the switch, a copy is live
   just if its original still was, so no live text is lost or doubled, and none that died during the
   merge returns. That the copies have the right words is only tested.
-- Given where each word occurs in a document, in rising order, the matches are exactly the places
-  where the phrase's words are consecutive. Splitting text into words, and storing and finding their
-  positions, are only tested.
+- A search finds only texts that are live in the manifest that it read, and none twice. So if it
+  reads their ids correctly, it lists no withdrawn id, and no id twice. `search` and `show` ask only
+  for live texts. That a search misses no document, that `show` picks the id that was asked for,
+  and what they print are only tested.
+- A search looks for all of the phrase's words. It tries a document with as many lists of positions
+  as there are words, all read from that one document. Given those lists, in rising order, the
+  matches are exactly the places where the words are consecutive. Splitting text into words, storing
+  their positions, and fetching the right word's list are only tested.
 - A merge saves its progress only after its output has been synced, and switches the manifest only
   after a check has passed. That the check reads the whole output is only tested.
 - Clearing up follows a save of the manifest, and removes no segment that this manifest lists or is
-  merging into. A search changes no file.
+  merging into. A batch is written only to a file that it has just made. `search`, `show`, `status`
+  and `check` change no file.
+
+Each proof is about one run. That runs take turns, and what a crash leaves, are only tested.
 
 ## What's tested
 - Generated histories of batches, withdrawals and paused merges give the same passages as a plain
   model. A merge writes, byte for byte, the file that one batch of the live documents would.
+- Phrases of up to 300 words are told from their near misses, and phrases are found in each script
+  that has no spaces.
+- golden/ has an index that an earlier build wrote, with a paused merge. It has to give the same
+  answers, take amendments and finish that merge. A checksum also pins how every Unicode character
+  is split and spelled, so a toolchain whose Unicode tables change that fails the tests.
 - On a simulated disk, `create`, `add`, `withdraw` and `merge` are killed, lose power or meet a
-  failing disk at each file operation. Several commands also run at once.
-- The scripts in test/ kill real merges, and try very many documents and very long ones.
+  failing disk at each file operation. Several commands also run at once. Damage at places all
+  through a segment is found by `check`, and changes no answer.
+- The scripts in test/ kill real merges, and try very many documents, very long ones, and more
+  segments than can be open at once.
 
+## What's checked as it runs
 Checksums on the manifest, and on every block of a segment, are checked at each read. Damage is
 reported but not repaired, so keep the batches or a backup.
