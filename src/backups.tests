@@ -2,10 +2,11 @@
 import file_details
 import io
 import server/scenarios { run_command }
-import ./commands { add, found, merge_as_far_as, ok, with_index }
+import ./commands { add, add_four_batches, found, lines_of, merge_as_far_as, ok, with_index }
 
 // Copies ix/ to backup/ as `cp -al` does, with a hard link for each file.
 fn link_backup() {
+  io.remove_tree("backup")
   for folder in ["incoming", "segments"] { io.make_folders("backup/{folder}") }
   file_details.make_hard_link("ix/manifest", "backup/manifest")
   for name in io.list_names("ix/segments") {
@@ -22,5 +23,61 @@ test "resuming a merge in a backup made of hard links doesn't damage the index" 
     _ = ok("merge")
     expect run_command("backup merge --steps 1 --step-bytes 1").stdout.ends_with("word \"beta\"\n")
     expect found("beta") == "US1\t1\nUS2\t1\n" and ok("check") == ""
+  })
+}
+
+// Returns the name and the contents of each of an index's files.
+fn files_of(index: Path) -> List<(Text, List<u8>)> {
+  segments =
+    io.list_names("{index}/segments").map(name => (name, io.read("{index}/segments/{name}")))
+  segments + [("manifest", io.read("{index}/manifest"))]
+}
+
+table Action | arguments: Str {
+  add        | "add -"
+  withdraw   | "withdraw US4"
+  merge      | "merge --all"
+  small_step | "merge --all --steps 1 --step-bytes 1"
+  large_step | "merge --all --steps 1 --step-bytes 60"
+}
+
+type Step = back_up | in_index(Action) | in_backup(Action)
+
+fn act_on(index: Str, action: Action, other: Path) {
+  untouched = files_of(other)
+  result = run_command("{index} {action.arguments}", input: lines_of([("US2", "beta {index}")]))
+  expect result.exit_code == 0 and files_of(other) == untouched
+  expect run_command("{index} check").exit_code == 0
+}
+
+test "no command changes a backup that shares its files, or the other way round" (
+  first: Action,
+  steps: List<Step>,
+) with scenarios {
+  set_time_limit(120s)
+  with_index(() => {
+    add_four_batches()
+    link_backup()
+    for step in [Step.in_index(first), :back_up] + steps + [:in_backup(:merge), :in_index(:merge)] {
+      match step {
+        :back_up => link_backup()
+        :in_index(action) => act_on("ix", action, "backup")
+        :in_backup(action) => act_on("backup", action, "ix")
+      }
+    }
+  })
+}
+
+test "a leftover under a merge's number is never written through" with scenarios {
+  with_index(() => {
+    add_four_batches()
+    before = ok("search alpha")
+    match each("hard", "symbolic", "dangling") {
+      "hard" => file_details.make_hard_link("ix/segments/1", "ix/segments/5")
+      "symbolic" => file_details.make_symlink("1", "ix/segments/5")
+      else => file_details.make_symlink("9", "ix/segments/5")
+    }
+
+    expect ok("merge") == "merged 1, 2, 3, 4 into 5\n" and ok("search alpha") == before
   })
 }
