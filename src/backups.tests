@@ -1,7 +1,7 @@
 // Indexes that have been copied or restored.
 import file_details
 import io
-import server/scenarios { run_command }
+import server/scenarios { power_loss, run_command }
 import ./commands { add, add_four_batches, found, lines_of, merge_as_far_as, ok, with_index }
 
 // Copies ix/ to backup/ as `cp -al` does, with a hard link for each file.
@@ -65,6 +65,23 @@ test "no command changes a backup that shares its files, or the other way round"
         :in_backup(action) => act_on("backup", action, "ix")
       }
     }
+  })
+}
+
+test "whatever fails, a merge whose output is shared keeps its progress" with scenarios {
+  with_index(() => {
+    add([("US1", "alpha beta ".repeat(500))])
+    add([("US2", "beta gamma")])
+    merge_as_far_as("alpha")
+    link_backup()
+    io.sync_tree("backup")
+    untouched = files_of("backup")
+
+    _ = simulate(() => run_command("ix merge --steps 1 --step-bytes 1"))
+    if each(true, false) { power_loss() }
+    expect ok("merge").starts_with("resuming 1, 2 into 3 after the word")
+    expect found("beta") == "US1\t500\nUS2\t1\n" and io.list_names("ix/segments") == ["3"]
+    expect files_of("backup") == untouched
   })
 }
 

@@ -68,7 +68,7 @@ fn take_steps(index: Path, merge: Merge, edit allowance: Allowance) -> Progress 
   }
 
   inputs = Copier(merge, (number, listed) => store.open_tree(index, number, listed.root))
-  file = io.open_to_write(store.segment_path(index, merge.output))
+  file = store.open_output(index, merge.output, merge.progress.draft.size)
   var out = segment.Writer(tree.Writer(file, merge.progress.draft)), progress = merge.progress
   while allowance.steps != 0 and progress.stage is not :written(_) {
     stage = inputs.step(edit out, progress.stage, allowance.step_bytes)

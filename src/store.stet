@@ -2,11 +2,13 @@
 //
 //     manifest         replaced whole, to commit a change
 //     segments/N       a segment, which never changes once the manifest lists it as one
+//     segments/spare   a copy that `merge` is making of its output
 //     incoming/batch   the segment that `add` is writing
 //
 // Writers take turns by locking folders, and the system frees those locks when a process dies. The
 // index's own folder is held only while the manifest changes, incoming/ for the whole of a batch,
 // and segments/ for the whole of a merge. Readers take no lock.
+import file_details
 import file_trees
 import io
 import ./damage { Damaged }
@@ -93,6 +95,23 @@ pub fn open_tree(index: Path, number: Size, root: tree.Root) -> Tree {
   }
 
   Tree(file, root)
+}
+
+// Opens a merge's output, of which the first `kept` bytes have been written, as a file that has no
+// other name. In a backup that's made of hard links, the same file may be a live segment by now.
+pub fn open_output(index: Path, number: Size, kept: Size) -> io.File {
+  path = segment_path(index, number)
+  spare: Path = "{index}/segments/spare"
+  io.remove(spare, durable: false)
+  if kept == 0 {
+    io.remove(path, durable: false)
+  } else if file_details.metadata(path, follow: true) is some(details) and details.links > 1 {
+    unshared = io.create_new(spare, replacing: path)
+    io.open(path).read_with(max_bytes: kept, chunk => unshared.add(chunk))
+    io.rename(spare, path)
+  }
+
+  io.open_to_write(path)
 }
 
 // The index as it was at one moment. Its files are open, so they stay readable after a merge has
