@@ -2,7 +2,9 @@
 import file_details
 import io
 import server/scenarios { power_loss, run_command }
-import ./commands { add, add_four_batches, found, lines_of, merge_as_far_as, ok, with_index }
+import ./commands {
+  add, add_four_batches, found, lines_of, merge_as_far_as, ok, refusal, with_index,
+}
 
 // Copies ix/ to backup/ as `cp -al` does, with a hard link for each file.
 fn link_backup() {
@@ -96,5 +98,19 @@ test "a leftover under a merge's number is never written through" with scenarios
     }
 
     expect ok("merge") == "merged 1, 2, 3, 4 into 5\n" and ok("search alpha") == before
+  })
+}
+
+test "a manifest from before a merge doesn't get the merged segment removed" with scenarios {
+  with_index(() => {
+    add_four_batches()
+    older = io.read("ix/manifest")
+    _ = ok("merge")
+    latest = io.read("ix/manifest")
+
+    io.save("ix/manifest", older)
+    expect refusal("ix merge").starts_with("ix/segments/1 is damaged or missing")
+    io.save("ix/manifest", latest)
+    expect found("gamma delta") == "US7\t1\n"
   })
 }
