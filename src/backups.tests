@@ -45,10 +45,14 @@ table Action | arguments: Str {
 
 type Step = back_up | in_index(Action) | in_backup(Action)
 
+// Returns the exit code.
+fn Action.run_on(self, index: Str) -> Int {
+  run_command("{index} {@arguments}", input: lines_of([("US2", "beta {index}")])).exit_code
+}
+
 fn act_on(index: Str, action: Action, other: Path) {
   untouched = files_of(other)
-  result = run_command("{index} {action.arguments}", input: lines_of([("US2", "beta {index}")]))
-  expect result.exit_code == 0 and files_of(other) == untouched
+  expect action.run_on(index) == 0 and files_of(other) == untouched
   expect run_command("{index} check").exit_code == 0
 }
 
@@ -112,5 +116,24 @@ test "a manifest from before a merge doesn't get the merged segment removed" wit
     expect refusal("ix merge").starts_with("ix/segments/1 is damaged or missing")
     io.save("ix/manifest", latest)
     expect found("gamma delta") == "US7\t1\n"
+  })
+}
+
+test "no command changes an index whose manifest lists a segment that isn't there" (
+  earlier: List<Action>,
+  later: List<Action>,
+  attempt: Action,
+) with scenarios {
+  set_time_limit(120s)
+  with_index(() => {
+    add_four_batches()
+    for action in earlier { expect action.run_on("ix") == 0 }
+    older = io.read("ix/manifest")
+
+    // Whatever came before, these replace every segment.
+    for action in later + [:merge, :add, :merge] { expect action.run_on("ix") == 0 }
+    io.save("ix/manifest", older)
+    untouched = files_of("ix")
+    expect attempt.run_on("ix") == 2 and files_of("ix") == untouched
   })
 }
