@@ -35,6 +35,7 @@
 - Only `merge` merges. It takes 4 to 16 segments whose live sizes are within a factor of 3, or else
   one that's more than half dead. A dead text stays on the disk until its segment is merged.
 - A merge that meets a damaged file is given up with an error, and the next one starts afresh.
+- While a listed segment is missing, `add`, `withdraw` and `merge` fail and change nothing.
 - A second `add` waits for the first, and so does a second `merge`. A search never waits, and sees
   the index as it was at one moment.
 - A search opens every segment, so it fails if there are more than the system's limit on open

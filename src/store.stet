@@ -59,12 +59,19 @@ pub fn change<R: Owned, E>(index: Path, make: fn(edit Manifest) -> R fails E) ->
 
   _lock = io.lock("{index}/")
   var latest = load(index)
+  require_segments(index, latest)
   outcome = make(edit latest)
   save(index, latest)
 
   // The change is committed, so this mustn't make it look as if it had failed.
   sweep(index, latest) catch e { Log.line("patents: couldn't remove unused segments: {e}") }
   outcome
+}
+
+// A manifest that lists a missing segment may be an outdated one, from a backup. The files that it
+// doesn't list would then have the only copy of its texts, so they mustn't be swept or replaced.
+fn require_segments(index: Path, latest: Manifest) {
+  for number, listed in latest.segments { _ = open_tree(index, number, listed.root) }
 }
 
 // Removes the segments that merges have replaced, and any that a killed run left unlisted. This has
