@@ -244,6 +244,16 @@ test "check names every damaged segment, even one that's a good copy of another"
   })
 }
 
+test "check goes on past a missing segment" with scenarios {
+  with_index(() => {
+    add_four_batches()
+    remove_file("ix/segments/1")
+    write_file("ix/segments/3", "")
+    expect refusal("ix check").lines()
+      == ["ix/segments/1 is damaged or missing", "patents: ix/segments/3 is damaged"]
+  })
+}
+
 test "a batch with a wrong line adds nothing" with scenarios {
   with_index(() => {
     wrong = each(
