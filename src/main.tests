@@ -1,3 +1,4 @@
+import io
 import server/scenarios { CommandResult, read_file_bytes, remove_file, run_command, write_file }
 import ./commands {
   add, add_four_batches, found, lines_of, merge_as_far_as, ok, refusal, segment_files, with_index,
@@ -251,6 +252,38 @@ test "check goes on past a missing segment" with scenarios {
     write_file("ix/segments/3", "")
     expect refusal("ix check").lines()
       == ["ix/segments/1 is damaged or missing", "patents: ix/segments/3 is damaged"]
+  })
+}
+
+type Fate = intact | changed | cut_short | missing | unreadable
+
+test "check names just the segments that can't be read, whatever befell each" (fates: [Fate; 4])
+    with scenarios {
+  with_index(() => {
+    add_four_batches()
+    var expected = ""
+    for at, fate in fates {
+      path = "ix/segments/{at + 1}"
+      contents = read_file_bytes(path) else panic("the index has this file")
+      remove_file(path)
+      match fate {
+        :intact => write_file(path, contents)
+        :changed => write_file(path, contents.reversed())
+        :cut_short => write_file(path, contents[..contents.size - 1])
+        :missing => {}
+        :unreadable => io.make_folders("ix/segments/{at + 1}")
+      }
+
+      expected += match fate {
+        :intact => ""
+        :changed | :cut_short => "patents: {path} is damaged\n"
+        :missing => "patents: {path} is damaged or missing\n"
+        :unreadable => "patents: {path}: it's a folder\n"
+      }
+    }
+
+    expect run_command("ix check")
+      == CommandResult { exit_code: if expected.is_empty() { 0 } else { 2 }, stderr: expected }
   })
 }
 

@@ -23,6 +23,8 @@ code=0
 with_few_files search gear > out 2> err || code=$?
 expect_equal "$code $(cat out)" '2 '
 
+with_few_files check
+
 # Readers don't wait for any of the three locks.
 while_locked() { flock ix flock ix/incoming flock ix/segments timeout 60 "$PROGRAM" ix "$@"; }
 while_locked search gear > out
