@@ -126,6 +126,10 @@ test "a search carries on when a merge swaps one segment for another" with scena
   })
 }
 
+test "check doesn't report the segments that a merge removes meanwhile" with scenarios {
+  with_filings(true, () => check_concurrent("ix check", "ix merge", reads: searches))
+}
+
 test "a search during a merge, a batch and a withdrawal sees one committed state" with scenarios {
   set_time_limit(120s)
   with_filings(false, () => {

@@ -12,6 +12,7 @@ import ./passage
 import ./phrase { Phrase }
 import ./search
 import ./store { FolderProblem }
+import ./tree
 import ./words
 
 // The claims on `change` and its sweep cover every removal of a segment.
@@ -147,14 +148,32 @@ fn run_status(index: Path) {
 fn run_check(index: Path) -> u8 {
   claim never uses files except [files.read]
 
-  var exit_code: u8 = 0
-  for _, opened in store.snapshot(index).trees {
-    opened.verify() catch Damaged(damage) {
-      exit_code = report(trouble, "{damage.file} is damaged")
+  // A merge may replace segments meanwhile. Then its inputs no longer matter, and its output does.
+  var exit_code: u8 = 0, checked = Set<Size>()
+  loop {
+    unchecked = store.load(index).segments.filter((number, _) => not checked.has(number))
+    if unchecked.is_empty() { return exit_code }
+    for number, listed in unchecked {
+      checked.add(number)
+      flaw = flaw_in(index, number, listed.root) else continue
+      if store.load(index).segments.has(number) { exit_code = report(trouble, flaw) }
+    }
+  }
+}
+
+// Reads a whole segment, and says what's wrong with it, if anything is.
+fn flaw_in(index: Path, number: Size, root: tree.Root) -> Text? {
+  {
+    opened = store.open_tree(index, number, root)
+    opened.verify() catch Damaged(damage) { return "{damage.file} is damaged" }
+  } catch e {
+    return match e {
+      Damaged(missing) => "{missing.file} is damaged or missing"
+      io.Error(error) => error.unquoted()
     }
   }
 
-  exit_code
+  none
 }
 
 fn report(exit_code: u8, message: Str) -> u8 {
