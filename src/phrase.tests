@@ -59,3 +59,15 @@ test "agrees with a scan, for a long phrase and its near misses" (
 
   expect found(texts, sought, block_size) == scan(texts, sought)
 }
+
+// What a search has read it also holds in memory, decoded, while it tries a document.
+fn reads_to_find(segment: Tree, sought: [Word]) -> Int {
+  before = Disk.read_at.calls.size
+  _ = matches(segment, words.list(text_of(sought)), _ => true)
+  Disk.read_at.calls.size - before
+}
+
+test "repeating a word doesn't make a search read it again" {
+  segment = segment_of([List.filled(500, Word.a)], 16)
+  expect reads_to_find(segment, List.filled(450, Word.a)) == reads_to_find(segment, [:a])
+}
