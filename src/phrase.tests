@@ -71,3 +71,15 @@ test "repeating a word doesn't make a search read it again" {
   segment = segment_of([List.filled(500, Word.a)], 16)
   expect reads_to_find(segment, List.filled(450, Word.a)) == reads_to_find(segment, [:a])
 }
+
+test "a phrase takes no more reading than its different words do, once each" (
+  texts: List<List<Word>>,
+  first: Word,
+  rest: List<Word>,
+  block_size: u8,
+) {
+  sought = [first] + rest
+  segment = segment_of(texts + [sought], block_size)
+  once_each = Word.all.filter(word => sought.has(word)).sum(word => reads_to_find(segment, [word]))
+  expect reads_to_find(segment, sought) <= once_each
+}
