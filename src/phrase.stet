@@ -14,26 +14,57 @@ spec fn occurs_at(positions: [Size], wanted: Int) -> Bool {
   any position in positions { position == wanted }
 }
 
-// Given where each of a phrase's words occurs in one document, returns where the phrase starts.
-pub fn starts(positions: [List<Size>]) -> List<Size> {
-  require positions.size > 0
+// A phrase as its different words, and the order in which they come. Reading each word just once
+// matters for a protein, which is hundreds of words long, but has only twenty different ones.
+data Pattern { words: Phrase, order: List<Size> }
+
+fn pattern_of(phrase: Phrase) -> Pattern {
+  claim spells(result.words, result.order, phrase)
+
+  var words = List<List<u8>>(), order = List<Size>(), numbers = Map<List<u8>, Size>()
+  for done, word in phrase {
+    invariant spells(words, order, phrase[..done])
+    invariant every known, number in numbers { number < words.size and words[number] == known }
+
+    if not numbers.has(word) {
+      numbers[word] = words.size
+      words.push(word)
+    }
+
+    order.push(numbers[word])
+  }
+
+  Pattern { words, order }
+}
+
+spec fn spells(words: [List<u8>], order: [Size], phrase: [List<u8>]) -> Bool {
+  order.size == phrase.size
+    and every at, word in order { word < words.size and words[word] == phrase[at] }
+}
+
+// The words come one after another, in this order, from `start` on.
+spec fn is_start(positions: [List<Size>], order: [Size], start: Size) -> Bool {
+  every at, word in order {
+    word < positions.size and occurs_at(positions[word], start + at)
+  }
+}
+
+// Given where each of a pattern's words occurs in one document, returns where its phrase starts.
+pub fn starts(positions: [List<Size>], order: [Size]) -> List<Size> {
+  require order.size > 0
 
   // The phrase's words are consecutive at each start.
-  claim every start in result {
-    every word in 0..positions.size { occurs_at(positions[word], start + word) }
-  }
+  claim every start in result { is_start(positions, order, start) }
 
   // No occurrence is missed.
   claim if every list in positions { is_rising(list) } {
-    every start in positions[0] {
-      if every word in 0..positions.size { occurs_at(positions[word], start + word) } {
-        result.has(start)
-      }
+    every start in positions[order[0]] {
+      if is_start(positions, order, start) { result.has(start) }
     }
   }
 
-  var found = copy positions[0]
-  for word in 1..positions.size { found = followed_by(found, positions[word], word) }
+  var found = copy positions[order[0]]
+  for at in 1..order.size { found = followed_by(found, positions[order[at]], at) }
   found
 }
 
@@ -74,15 +105,21 @@ pub fn matches(segment: Tree, phrase: Phrase, is_wanted: fn(Size) -> Bool) -> Li
   }
 
   // A match is made of all of the phrase's words, and their positions are all in one document.
-  claim before starts(positions) { positions.size == phrase.size }
-  claim before starts(positions) {
+  claim before starts(positions, order) {
+    last pattern_of returned pattern
+      and spells(pattern.words, order, phrase)
+      and positions.size == pattern.words.size
+  }
+
+  claim before starts(positions, _) {
     last next_with_all_words returned some(document)
       and every list in positions { was_read_from(document, list) }
   }
 
-  var cursors = phrase.map(word => Postings.at(segment, word)), matched = List<Match>()
-  var positions = List.filled(phrase.size, List<Size>()), first: Size = 0
-  while next_with_all_words(edit cursors, phrase, first) is some(document) {
+  Pattern { words, order } = pattern_of(phrase)
+  var cursors = words.map(word => Postings.at(segment, word)), matched = List<Match>()
+  var positions = List.filled(words.size, List<Size>()), first: Size = 0
+  while next_with_all_words(edit cursors, words, first) is some(document) {
     first = document + 1
     if not is_wanted(document) { continue }
     for word, cursor in cursors {
@@ -91,7 +128,7 @@ pub fn matches(segment: Tree, phrase: Phrase, is_wanted: fn(Size) -> Bool) -> Li
       cursor.read_positions(edit positions[word])
     }
 
-    at = starts(positions)
+    at = starts(positions, order)
     if not at.is_empty() { matched.push(Match { document, starts: at }) }
   }
 
@@ -112,25 +149,25 @@ spec fn was_read_from(document: Size, positions: [Size]) -> Bool {
 
 // Moves every cursor to the first document, from `first` on, that has all of the words. They take
 // turns, so that the rarest word makes the others skip ahead.
-fn next_with_all_words(edit cursors: [Postings], phrase: Phrase, first: Size) -> Size? {
-  proved require cursors.size == phrase.size
+fn next_with_all_words(edit cursors: [Postings], words: Phrase, first: Size) -> Size? {
+  proved require cursors.size == words.size
   claim if succeeds and result is some(document) {
     document >= first and every cursor in cursors { cursor.document() == document }
   }
 
   var candidate = first, agreeing = 0, word = 0
-  while agreeing < phrase.size {
+  while agreeing < words.size {
     // The cursors that agree are those just before `word`, counting round from the end.
     invariant every at, cursor in cursors {
-      if word - agreeing <= at < word or at >= word - agreeing + phrase.size {
+      if word - agreeing <= at < word or at >= word - agreeing + words.size {
         cursor.document() == candidate
       }
     }
 
-    document = try cursors[word].seek(phrase[word], candidate)
+    document = try cursors[word].seek(words[word], candidate)
     agreeing = if document == candidate { agreeing + 1 } else { 1 }
     candidate = document
-    word = (word + 1) % phrase.size
+    word = (word + 1) % words.size
   }
 
   candidate
