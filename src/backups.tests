@@ -137,3 +137,18 @@ test "no command changes an index whose manifest lists a segment that isn't ther
     expect attempt.run_on("ix") == 2 and files_of("ix") == untouched
   })
 }
+
+test "an index still works after a backup has left out its empty folders" with scenarios {
+  with_index(() => {
+    io.remove("ix/incoming")
+    io.remove("ix/segments")
+    _ = ok(each("create", "status", "check", "merge"))
+    expect add([("US1", "gear")]) == "1 new, 0 amended\n" and found("gear") == "US1\t1\n"
+
+    // Once its last document has gone, an index has no segments again.
+    _ = ok("withdraw US1")
+    _ = ok("merge")
+    io.remove("ix/segments")
+    expect ok("withdraw US1") == ""
+  })
+}
