@@ -1,7 +1,6 @@
 // Opens an index that an earlier build wrote. If one of these tests fails, the indexes that users
 // already have would be misread. Either undo the change, or make it a new format, with a new header
 // in manifest.stet. Don't write golden/index-1 again.
-import io
 import server/scenarios { read_file_bytes, run_command, write_file }
 import ./commands { add, found, lines_of, ok, refusal }
 import ./main
@@ -11,7 +10,6 @@ const saved_files = embed "../golden/index-1/"
 fn with_old_index(scene: fn()) {
   scenarios.run(main.main, autostart: false, () => {
     for (name, contents) in saved_files { write_file("ix/{name}", contents) }
-    io.make_folders("ix/incoming")  // Git keeps no empty folder.
     scene()
   })
 }

@@ -182,6 +182,7 @@ fn report(exit_code: u8, message: Str) -> u8 {
 
 fn run(index: Path, command: Command) -> u8 {
   if command is not :create { store.require_index(index) }
+  if command is :add(_) | :withdraw(_) | :merge(_) { store.make_folders(index) }
   match command {
     :create => store.create(index)
     :add(file) => run_add(index, file.path())

@@ -32,9 +32,14 @@ pub fn create(index: Path) {
     if not io.list_names("{index}/{name}").is_empty() { fail FolderProblem.not_empty }
   }
 
+  make_folders(index)
+  save(index, Manifest())
+}
+
+// Every writer begins with this, since some kinds of backup leave out an empty folder.
+pub fn make_folders(index: Path) {
   io.make_folders("{index}/segments")
   io.make_folders("{index}/incoming")
-  save(index, Manifest())
 }
 
 pub fn require_index(index: Path) {
