@@ -56,9 +56,9 @@ pub fn starts(positions: [List<Size>], order: [Size]) -> List<Size> {
   // The phrase's words are consecutive at each start.
   claim every start in result { is_start(positions, order, start) }
 
-  // No occurrence is missed.
+  // No occurrence is missed, and none comes twice.
   claim if every list in positions { is_rising(list) } {
-    every start in positions[order[0]] {
+    is_rising(result) and every start in positions[order[0]] {
       if is_start(positions, order, start) { result.has(start) }
     }
   }
@@ -116,6 +116,17 @@ pub fn matches(segment: Tree, phrase: Phrase, is_wanted: fn(Size) -> Bool) -> Li
       and every list in positions { was_read_from(document, list) }
   }
 
+  // What's returned is just what was found in those positions.
+  claim if succeeds {
+    every found in result { was_found(found) }
+  }
+
+  claim if succeeds {
+    every starts returned at {
+      at.is_empty() or any found in result { found.starts == at }
+    }
+  }
+
   Pattern { words, order } = pattern_of(phrase)
   var cursors = words.map(word => Postings.at(segment, word)), matched = List<Match>()
   var positions = List.filled(words.size, List<Size>()), first: Size = 0
@@ -138,6 +149,12 @@ pub fn matches(segment: Tree, phrase: Phrase, is_wanted: fn(Size) -> Bool) -> Li
 pub spec fn is_in_order(matched: [Match]) -> Bool {
   every i in 0..matched.size {
     every j in 0..i { matched[j].document < matched[i].document }
+  }
+}
+
+spec fn was_found(found: Match) -> Bool {
+  not found.starts.is_empty() and any starts(positions, _) returned at {
+    at == found.starts and every list in positions { was_read_from(found.document, list) }
   }
 }
 

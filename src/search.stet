@@ -30,6 +30,19 @@ pub fn hits(snapshot: Snapshot, sought: Phrase) -> List<Hit> {
 
   claim before phrase.matches(_, passed, _) { passed == sought }
 
+  // Each hit is a match, just as it was found, and no match is dropped.
+  claim if succeeds {
+    every hit in result { was_matched(hit) }
+  }
+
+  claim if succeeds {
+    every phrase.matches returned matched {
+      every found in matched {
+        any hit in result { is_hit_for(found, hit) }
+      }
+    }
+  }
+
   var found = List<Hit>()
   for number, listed in snapshot.manifest.segments {
     invariant has_no_repeats(found)
@@ -60,6 +73,16 @@ pub fn hits(snapshot: Snapshot, sought: Phrase) -> List<Hit> {
 
   found.sort_by(hit => hit.id[..])
   found
+}
+
+spec fn was_matched(hit: Hit) -> Bool {
+  any phrase.matches returned matched {
+    any found in matched { is_hit_for(found, hit) }
+  }
+}
+
+spec fn is_hit_for(found: Match, hit: Hit) -> Bool {
+  found.document == hit.place.document and found.starts == hit.starts
 }
 
 spec fn has_no_repeats(hits: [Hit]) -> Bool {
