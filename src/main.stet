@@ -15,8 +15,13 @@ import ./store { FolderProblem }
 import ./tree
 import ./words
 
-// The claims on `change` and its sweep cover every removal of a segment.
+// Only these remove, rename or reopen a file for writing. So a merge writes just to its own output,
+// and its inputs go only by the sweep in `change`.
 claim never uses store.remove_segment except [store.change]
+claim never uses io.remove except [store.remove_segment, store.open_output, filing.add]
+claim never uses io.rename except [store.open_output, filing.commit]
+claim never uses io.open_to_write except [store.open_output]
+claim never uses store.open_output except [merging.take_steps]
 
 // Whatever the command, the manifest that it saves gives an id at most one live text, and a
 // withdrawn id none, if those that it loaded did.

@@ -48,7 +48,11 @@ fn next_merge(index: Path, goal: Goal) -> Merge? {
 
 fn advance(index: Path, take merge: Merge, edit allowance: Allowance) -> Event {
   // The manifest is switched only to an output that has been read back whole.
-  claim before Manifest.finish_merge(_, _) { Tree.verify returned _ }
+  claim before Manifest.finish_merge(_, switched) {
+    any store.open_tree(_, number, checked) returned opened {
+      number == (old merge).output and checked == switched and Tree.verify(opened) returned _
+    }
+  }
 
   if merge.progress.stage is not :written(_) {
     merge.progress = take_steps(index, merge, edit allowance)
@@ -66,6 +70,9 @@ fn take_steps(index: Path, merge: Merge, edit allowance: Allowance) -> Progress 
   claim before Manifest.save_progress(_, saved) {
     last tree.Writer.pause returned draft and saved.draft == draft
   }
+
+  // It writes to its output, and to no other segment.
+  claim before store.open_output(_, number, _) { number == merge.output }
 
   inputs = Copier(merge, (number, listed) => store.open_tree(index, number, listed.root))
   file = store.open_output(index, merge.output, merge.progress.draft.size)
