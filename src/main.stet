@@ -186,6 +186,10 @@ fn report(exit_code: u8, message: Str) -> u8 {
 }
 
 fn run(index: Path, command: Command) -> u8 {
+  // A withdrawal is of just the ids that were given.
+  claim before filing.withdraw(_, passed) { command is :withdraw(ids) and passed == ids }
+  claim if succeeds and command is :withdraw(_) { filing.withdraw returned _ }
+
   if command is not :create { store.require_index(index) }
   if command is :add(_) | :withdraw(_) | :merge(_) { store.make_folders(index) }
   match command {

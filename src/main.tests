@@ -117,6 +117,14 @@ test "a withdrawn document doesn't return, even if it's filed again" with scenar
   })
 }
 
+test "one command withdraws any number of documents" with scenarios {
+  with_index(() => {
+    ids = List.filled_by(300, n => "US{n}")
+    for batch in ids.chunks(100) { add(batch.map(id => (id[..], "gear"))) }
+    expect ok("withdraw {ids[1..].join(" ")}") == "" and found("gear") == "US0\t1\n"
+  })
+}
+
 test "a mistyped id stops the whole withdrawal" with scenarios {
   with_index(() => {
     add([("US1", "gear")])
