@@ -6,6 +6,21 @@
   be made good by filing the text under a new id.
 - **Does punctuation break a phrase?** SPEC.md asks only for consecutive words, so it doesn't.
   "shaft the" matches "shaft. The", and "3.5" matches "3-5".
+- **Should symbols that stand for words be searchable?** Today ℃, ㎜, № and the Kangxi radicals that
+  text from PDFs often has count as punctuation. So "金属" misses "⾦属", "5mm" misses "5㎜", and
+  "5 thick" matches "5㎜ thick". Also "1/2" misses "½", "106" matches "10⁶", and a few letters (ำ, ໜ,
+  ゟ) miss their two-part spellings. Normalizing a text before it's split would mend all but "10⁶".
+  That needs a format 2 (rule 8), and a better message than "damaged" for another format.
+- **Should withdrawals also be kept outside the index?** Restoring a backup, or rebuilding from the
+  batches, brings back what was withdrawn since, with no warning. So does putting back an older
+  manifest whose segments are all still there, and the next change then removes the newer segments.
+- **Must a withdrawn text leave the disk at once?** It can't be found or shown, but it's readable in
+  its segment until that's merged, which may be never. `merge --all` removes it.
+- **Should a batch say how recent and how long it is?** Today an old batch that's added again
+  replaces newer texts, and one that's cut off at the end of a line is taken as whole.
+- **Should a lost segment be repairable?** Filing its documents again and merging mends damage to
+  its texts or words. But if its file or its ids are lost, every batch and withdrawal may fail until
+  a backup is restored.
 
 ## Rules that must always hold
 1. Merging never changes the results of a search.
@@ -17,6 +32,7 @@
 7. A damaged file is reported, and never gives a wrong answer.
 8. An index that an earlier build wrote gives the same answers. The segments' layout and the rules
    for words change only with the number in the manifest's header.
+9. No command changes another copy of the index, even one that shares its files by hard links.
 
 ## Other rules
 - A word is a run of letters and digits. Case, ligatures, subscripts, full-width forms and soft
@@ -33,12 +49,13 @@
   twice succeeds.
 - A passage shows each run of spaces and control characters as one space. `show` changes nothing.
 - Only `merge` merges. It takes 4 to 16 segments whose live sizes are within a factor of 3, or else
-  one that's more than half dead. A dead text stays on the disk until its segment is merged.
+  one whose documents are more than half dead. A live size is estimated from the share of
+  documents that are live.
 - A merge that meets a damaged file is given up with an error, and the next one starts afresh.
 - While a listed segment is missing, `add`, `withdraw` and `merge` fail and change nothing.
 - A second `add` waits for the first, and so does a second `merge`. A search never waits, and sees
   the index as it was at one moment.
-- A search opens every segment, so it fails if there are more than the system's limit on open
-  files. `merge` still works then.
+- `search` and `show` open every segment, so they fail if there are more than the system's hard
+  limit on open files. The other commands still work then.
 - An index whose header has another number is refused as damaged, and left as it is.
 - `create` on an existing index succeeds, and keeps all that's in it.

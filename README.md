@@ -35,13 +35,24 @@ object on each line that has just an `id` and a `text`. A known id amends that d
 | `show ID` | Prints a document's latest text |
 | `merge` | Resumes an interrupted merge, and merges segments of similar size. Run it after each day's batches. `--all` leaves one segment, `--steps N` pauses early, and `--step-bytes N` sets how often it saves (32 MiB). It's safe to kill |
 | `status` | Lists the segments, and any unfinished merge |
-| `check` | Reads every segment against its checksums |
+| `check` | Reads every segment against its checksums, and names each that's damaged or missing |
 
-The exit code is 1 if `search` or `show` finds nothing, and 2 for an error.
+Put `--` before a phrase or an id that begins with a hyphen.
+
+The exit code is 1 if `search` or `show` finds nothing, and 2 for an error. It's 141 if the output's
+pipe is closed, and 101 if `add`, `merge` or `status` can't print its report. A batch has been
+committed even so.
 
 On four cores, a batch of 8,000 generated filings (300 MB) takes 3 s and 370 MB of memory. Merging
 four of those takes 6 s and a few MB. Counting a phrase's matches in them takes 0.06 s, or 0.3 s for
 the two commonest words. The index is about 1.4 times the size of its texts.
+
+## Backups
+Damage is reported but not repaired, so keep a backup. `flock ix cp -a ix backup` takes one while
+other commands run, and `cp -al` is safe too. Restore the whole folder, and not just its manifest.
+
+**Keep your own list of withdrawals.** They're recorded only in the manifest. So an index that's
+rebuilt from the batches has none of them, and a backup lacks the later ones, until you repeat them.
 
 ## What's proved
 A text is *live* until it's replaced or withdrawn. A proof can't see inside a segment's file, so the
@@ -65,12 +76,14 @@ back. src/names.stet has the exact words.
   reads their ids correctly, it lists no withdrawn id, and no id twice. `search` and `show` ask only
   for live texts. That a search misses no document, that `show` picks the id that was asked for,
   and what they print are only tested.
-- A search looks for all of the phrase's words. It tries a document with as many lists of positions
-  as there are words, all read from that one document. Given those lists, in rising order, the
-  matches are exactly the places where the words are consecutive. Splitting text into words, storing
-  their positions, and fetching the right word's list are only tested.
-- A merge saves its progress only after its output has been synced, and switches the manifest only
-  after a check has passed. That the check reads the whole output is only tested.
+- A search looks for all of the phrase's words. It tries a document with a list of positions for
+  each different word, all read from that one document. Given those lists, in rising order, the
+  matches that it returns are exactly the places where the words are consecutive. Splitting text
+  into words, storing their positions, and fetching the right word's list from the right segment are
+  only tested.
+- A merge opens no segment for writing but its output. It saves its progress only after that has
+  been synced, and switches the manifest only after a check of it has passed. That the check reads
+  the whole file is only tested.
 - Clearing up follows a save of the manifest, and removes no segment that this manifest lists or is
   merging into. A batch is written only to a file that it has just made. `search`, `show`, `status`
   and `check` change no file.
@@ -88,9 +101,10 @@ Each proof is about one run. That runs take turns, and what a crash leaves, are 
 - On a simulated disk, `create`, `add`, `withdraw` and `merge` are killed, lose power or meet a
   failing disk at each file operation. Several commands also run at once. Damage at places all
   through a segment is found by `check`, and changes no answer.
+- Generated commands on an index and on a hard-linked backup of it never change each other's files.
+  None changes an index whose manifest lists a segment that has gone.
 - The scripts in test/ kill real merges, and try very many documents, very long ones, and more
   segments than can be open at once.
 
 ## What's checked as it runs
-Checksums on the manifest, and on every block of a segment, are checked at each read. Damage is
-reported but not repaired, so keep the batches or a backup.
+Checksums on the manifest, and on every block of a segment, are checked at each read.
