@@ -22,8 +22,7 @@ fn pattern_of(phrase: Phrase) -> Pattern {
   claim spells(result.words, result.order, phrase)
 
   var words = List<List<u8>>(), order = List<Size>(), numbers = Map<List<u8>, Size>()
-  for done, word in phrase {
-    invariant spells(words, order, phrase[..done])
+  for word in phrase {
     invariant every known, number in numbers { number < words.size and words[number] == known }
 
     if not numbers.has(word) {
