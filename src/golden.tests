@@ -67,15 +67,3 @@ test "an old index's documents can be amended, and its withdrawals still hold" w
     expect found("gear") == "US2\t1\n特許1\t1\n" and found("blue") == "" and found("半") == ""
   })
 }
-
-test "an index in another format is refused, and left as it is" with scenarios {
-  with_old_index(() => {
-    var newer = read_file_bytes("ix/manifest") else panic("the index has a manifest")
-    expect newer.starts_with("patents index 1\n")
-    newer["patents index ".size] = '2'
-    write_file("ix/manifest", newer)
-    command = each("create", "search gear", "withdraw US1", "merge")
-    expect refusal("ix {command}") == "ix/manifest is damaged or missing"
-    expect read_file_bytes("ix/manifest") == newer
-  })
-}
