@@ -57,5 +57,6 @@
   the index as it was at one moment.
 - `search` and `show` open every segment, so they fail if there are more than the system's hard
   limit on open files. The other commands still work then.
-- An index whose header has another number is refused as damaged, and left as it is.
+- Every command refuses an index whose manifest begins with an unknown format's number. It names
+  that format, exits with 2 and changes nothing. A first line with no number in its place is damage.
 - `create` on an existing index succeeds, and keeps all that's in it.

@@ -64,3 +64,10 @@ test "no command touches an index of any unknown format, whatever it holds" (
     }
   })
 }
+
+test "a first line that gives no format's number is damage" with scenarios {
+  with_index(() => {
+    write_file("ix/manifest", renumber(saved_manifest(), each("", "x", "9 9", "-1", "\u{1b}9")))
+    expect refusal("ix status") == "ix/manifest is damaged or missing"
+  })
+}

@@ -216,6 +216,8 @@ pub fn main() -> u8 {
       Abandoned(merge) => "{merge.damage.file} is damaged or missing, so the merge was given up"
       FolderProblem(:not_an_index) => "{name} isn't an index. To make one, use `create`"
       FolderProblem(:not_empty) => "{name} already has files in it, and no manifest"
+      FolderProblem(:unknown_format(number)) =>
+        "{name}: the index has format {number}, which this program can't read"
       BadLine(line) => "line {line.number}: {line.problem}. Nothing was added"
       UnknownId(unknown) => "{unknown.id} was never filed. Nothing was withdrawn"
       NoWords(_) => "the phrase has no words in it"

@@ -315,6 +315,13 @@ fn died_since(segments: Map<Size, Segment>, sources: [Place]) -> DocumentSet {
 // they change under it.
 const header = "patents index 1\n"
 
+// Returns the format's number, if the first line has one that this program doesn't know.
+pub fn unknown_format(saved: [u8]) -> Text? {
+  number = try saved.cut('\n').0.strip_prefix("patents index ")
+  if number.is_empty() or not number.all(byte => byte.is_digit()) { return none }
+  if number == "1" { none } else { number.utf8_lossy() }
+}
+
 pub fn Manifest.encode(self) -> List<u8> {
   body = bytes.encode(self)
   concat([header, crc.crc32c(0, body).le_bytes(), body])

@@ -15,7 +15,7 @@ import ./damage { Damaged }
 import ./manifest { Manifest }
 import ./tree { Tree }
 
-pub type FolderProblem = not_an_index | not_empty
+pub type FolderProblem = not_an_index | not_empty | unknown_format(number: Text)
 
 pub fn segment_path(index: Path, number: Size) -> Path { "{index}/segments/{number}" }
 
@@ -42,13 +42,21 @@ pub fn make_folders(index: Path) {
   io.make_folders("{index}/incoming")
 }
 
+// This has to come before anything is written, since another format may use the folder differently.
 pub fn require_index(index: Path) {
   if not io.exists("{index}/manifest") { fail FolderProblem.not_an_index }
+  require_known_format(io.open("{index}/manifest").read_all())
+}
+
+fn require_known_format(saved: [u8]) {
+  if manifest.unknown_format(saved) is some(number) { fail FolderProblem.unknown_format(number) }
 }
 
 pub fn load(index: Path) -> Manifest {
   file = io.open("{index}/manifest")
-  manifest.decode(file.read_all()) else fail Damaged { file: file.name }
+  saved = file.read_all()
+  require_known_format(saved)
+  manifest.decode(saved) else fail Damaged { file: file.name }
 }
 
 fn save(index: Path, latest: Manifest) { io.save("{index}/manifest", latest.encode()) }
