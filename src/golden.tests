@@ -67,3 +67,18 @@ test "an old index's documents can be amended, and its withdrawals still hold" w
     expect found("gear") == "US2\t1\n特許1\t1\n" and found("blue") == "" and found("半") == ""
   })
 }
+
+test "an old index keeps its rules for symbols, through batches and merges" with scenarios {
+  with_old_index(() => {
+    add([("KR1", "Sample №5 is 5㎜ thick and 1½ inch wide."), ("JP1", "⾦属 ทำ")])
+    _ = ok(each("status", "create", "withdraw US1", "merge", "merge --all"))
+    add([("KR2", "5㎜ thick")])
+    expect ok("search '5 thick' --context 1")
+      == "KR1\t15\t…is «5㎜ thick» and…\nKR2\t0\t«5㎜ thick»\n"
+    expect ok("search '1½ inch' --context 0") == "KR1\t30\t…«1½ inch»…\n"
+    expect found("5℃ thick") == "KR1\t1\nKR2\t1\n" and found("⾦属 ทำ") == "JP1\t1\n"
+    for phrase in ["5mm", "no 5", "1 1/2 inch", "金属", "ทํา"] { expect found(phrase) == "" }
+    expect refusal("ix search ㎜") == "the phrase has no words in it"
+    expect read_file_bytes("ix/manifest")?.starts_with("patents index 1\n") == true
+  })
+}
