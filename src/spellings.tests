@@ -1,4 +1,5 @@
 // Searches for words that are written as symbols, in a new index.
+import unicode
 import server/scenarios
 import ./commands { add, found, ok, with_index }
 
@@ -47,5 +48,81 @@ test "passages, offsets and show keep to the text as it was filed" with scenario
     expect ok("search '2 inch' --context 0") == "KR1\t31\t…«½ inch»…\n"
     expect ok("search 'teflon and kevlar wrap'") == "US2\t2\tA «Teflon™ and KevlarⓇ wrap».\n"
     expect ok("show KR1") == "Sample №5 is 5㎜ thick and 1½ inch wide."
+  })
+}
+
+// How a character has to be read, in the ticket's words. It shares no code with the program.
+fn spelled(c: Char) -> Text {
+  if "™℠".contains("{c}") or 0x24b6 <= Int(c) <= 0x24e9 { return "," }
+  form = unicode.nfkc("{c}")
+  if "¼½¾⅐⅑⅒⅓⅔⅕⅖⅗⅘⅙⅚⅛⅜⅝⅞⅟↉".contains("{c}") { return " {form} " }
+  if form != "{c}" and unicode.category(c).label.starts_with("S") { "{form} " } else { form }
+}
+
+// An apostrophe would end the phrase in a test's command line, so a comma stands in for it.
+fn spelled_text(text: Str) -> Text {
+  text.char_list().map(c => spelled(c)).join("").replace("'", ",")
+}
+
+fn characters_with_other_forms() -> List<Char> {
+  List
+    .filled_by(0x11_0000, code => u32(code))
+    .filter_map(code => Char.of(code))
+    .filter(c => unicode.nfkc("{c}") != "{c}")
+}
+
+test "every character finds what its spelled-out form does, in the text or the phrase"
+    with scenarios {
+  set_time_limit(120s)
+  with_index(() => {
+    for some_characters in characters_with_other_forms().chunks(250) {
+      text = some_characters.map(c => "1{c}b {c} 半{c}体").join(" ")
+      add([("symbol", text), ("spelled", spelled_text(text))])
+      expect found(text) == "spelled\t1\nsymbol\t1\n"
+      expect found(spelled_text(text)) == "spelled\t1\nsymbol\t1\n"
+    }
+  })
+}
+
+// There's a piece for each way that a character is read, and for what it may combine with.
+table Piece | written: Str {
+  one       | "1"
+  letter    | "m"
+  space     | " "
+  han       | "金"
+  thai      | "ท"
+  accent    | "\u{301}"
+  unit      | "㎜"
+  degrees   | "℃"
+  radical   | "\u{2fa6}"
+  company   | "㍿"
+  half      | "½"
+  item      | "⑴"
+  square    | "²"
+  sara_am   | "\u{e33}"
+  trademark | "™"
+  comma     | "，"
+}
+
+fn text_of(pieces: [Piece]) -> Text { pieces.map(piece => Text(piece.written)).join("") }
+
+test "any mix of symbols finds what its spelled-out form does" (
+  before: List<Piece>,
+  sought: List<Piece>,
+  after: List<Piece>,
+) with scenarios {
+  with_index(() => {
+    phrase = text_of(sought + [:one])
+    for (id, gap) in [("apart", " "), ("joined", "")] {
+      text = "{text_of(before)}{gap}{phrase}{gap}{text_of(after)}"
+      add([("{id}-symbol", text), ("{id}-spelled", spelled_text(text))])
+    }
+
+    counts = found(phrase)
+    expect counts == found(spelled_text(phrase)) and counts.contains("apart-symbol")
+    for line in counts.lines() {
+      expect counts.lines().has(line.replace("symbol", "spelled"))
+      expect counts.lines().has(line.replace("spelled", "symbol"))
+    }
   })
 }
