@@ -1,0 +1,62 @@
+// Spells out the characters that stand for others, such as ℃, ㎜ and ½, so that a text can be split
+// into the words that its reader sees. This is part of format 2's rules for words.
+import unicode
+
+// What each character is read as, if that isn't the character itself.
+const readings = all_readings()
+
+fn all_readings() -> Map<Char, Text> {
+  // Trying every character would slow the build down, and these include all that have another form.
+  ranges = unicode.property_ranges("Changes_When_NFKC_Casefolded") else panic("it's a property")
+  var all = Map<Char, Text>()
+  for range in ranges.chunks(2) {
+    for code in range[0]..=range[1] {
+      c = Char.of(u32(code)) else panic("the property has only characters")
+      if reading_of(c) is some(reading) { all[c] = reading }
+    }
+  }
+
+  all
+}
+
+fn reading_of(c: Char) -> Text? {
+  // These mark a name, and spelling them out would make them part of it.
+  if c is '™' | '℠' | 'Ⓐ'..='ⓩ' { return none }
+
+  form = unicode.nfkc("{c}")
+  if form == "{c}" { return none }
+  if form.contains("\u{2044}") { return " {form} " }  // The fraction slash.
+  if unicode.category(c).label[0] == 'S' { "{form} " } else { form }
+}
+
+// A character that's read as something else, and the bytes of its text that it takes up.
+data Symbol { start: Size, end: Size, reading: Str }
+
+// Returns the first symbol that starts at `from` or later.
+fn next_symbol(text: Str, from: Size) -> Symbol? {
+  var start = from
+  while start < text.size {
+    if text[start] < 0x80 {
+      start += 1
+      continue
+    }
+
+    (c, size) = text.bytes.decode_char(start) else panic("a symbol ends between characters")
+    if readings.get(c) is some(reading) { return Symbol { start, end: start + size, reading } }
+    start += size
+  }
+
+  none
+}
+
+pub fn spell_out(text: Str) -> Text {
+  var spelled = "", at: Size = 0
+  while next_symbol(text, at) is some(symbol) {
+    spelled.add(text[at..symbol.start])
+    spelled.add(symbol.reading)
+    at = symbol.end
+  }
+
+  spelled.add(text[at..])
+  spelled
+}
