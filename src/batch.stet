@@ -4,6 +4,7 @@ import json { Json }
 import ./inverter { Inverted, Inverter }
 import ./segment { Posting }
 import ./tree
+import ./words { Rules }
 
 // An id goes in a column of the output, and in a segment's keys.
 pub type Id = Text where is_id(it), "can't be empty or have a control character"
@@ -20,8 +21,8 @@ pub type Builder { writer: segment.Writer, inverter: Inverter, ids: List<Text> =
 // A durable segment, and the id of each of its documents. An id may be there more than once.
 pub data Batch { root: tree.Root, ids: List<Text> }
 
-pub fn Builder.new(take tree: tree.Writer) -> Builder {
-  Builder { writer: segment.Writer(tree), inverter: Inverter() }
+pub fn Builder.new(take tree: tree.Writer, rules: Rules) -> Builder {
+  Builder { writer: segment.Writer(tree), inverter: Inverter(rules) }
 }
 
 pub fn Builder.add(edit self, take document: Document) {

@@ -10,7 +10,7 @@ with Fs, Disk, FileInfo, FileControl = FakeDisk.new()
 data Filed { words: List<Word>, is_dead: Bool }
 
 fn write_segment(path: Path, documents: [Document], block_size: Size) -> tree.Root {
-  var builder = Builder(tree.Writer(io.open_to_write(path), block_size: block_size))
+  var builder = Builder(tree.Writer(io.open_to_write(path), block_size: block_size), :spelled_out)
   for document in documents { builder.add(document) }
   builder.finish().root
 }

@@ -40,7 +40,7 @@ fn write_batch(staged: Path, take input: io.Reader) -> Batch {
   ]
 
   io.remove(staged, durable: false)
-  var builder = Builder(tree.Writer(io.create_new(staged, replacing: none))), number = 0
+  var builder = Builder(tree.Writer(io.create_new(staged, replacing: none)), :as_filed), number = 0
   input.each_line(line => {
     number += 1
     if line.trim().is_empty() { return }

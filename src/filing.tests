@@ -18,7 +18,7 @@ table Sample | id: Str {
 fn write_ids(filed: [Sample], block_size: u8) -> Batch {
   io.make_folders("ix/segments")
   file = io.open_to_write(store.segment_path("ix", 1))
-  var builder = Builder(tree.Writer(file, block_size: block_size % 64))
+  var builder = Builder(tree.Writer(file, block_size: block_size % 64), :spelled_out)
   for sample in filed { builder.add(Document { id: sample.id, text: "US1 us2" }) }
   builder.finish()
 }

@@ -8,7 +8,7 @@ import cursor { put_length_prefixed }
 import leb128
 import parallel
 import ./tree { read_size }
-import ./words
+import ./words { Rules }
 
 const shard_count = 128
 const parts_per_round = 16
@@ -32,14 +32,15 @@ type Shard = Map<List<u8>, Occurrences>
 data Numbered { document: Size, text: Text }
 
 pub type Inverter {
+  rules: Rules,
   round_bytes: Size,
   shards: List<Shard>,
   waiting: List<Numbered> = [],
   waiting_bytes: Size = 0,
 }
 
-pub fn Inverter.new(round_bytes: Size = usual_round_bytes) -> Inverter {
-  Inverter { round_bytes, shards: List.filled(shard_count, Map()) }
+pub fn Inverter.new(rules: Rules, round_bytes: Size = usual_round_bytes) -> Inverter {
+  Inverter { rules, round_bytes, shards: List.filled(shard_count, Map()) }
 }
 
 // Documents have to come in rising order.
@@ -52,18 +53,18 @@ pub fn Inverter.add(edit self, document: Size, take text: Text) {
 fn Inverter.run_round(edit self) {
   if @waiting.is_empty() { return }
   parts = @waiting.chunks(@waiting.size.ceil_div(parts_per_round)).list()
-  dealt = parallel.map(parts, part => deal(part))
+  dealt = parallel.map(parts, part => deal(part, @rules))
   @shards.parallel_each((at, edit shard) => for hands in dealt { take_in(edit shard, hands[at]) })
   @waiting.clear()
   @waiting_bytes = 0
 }
 
 // Returns a hand for each shard, which is a run of words, each with its document and position.
-fn deal(texts: [Numbered]) -> List<List<u8>> {
+fn deal(texts: [Numbered], rules: Rules) -> List<List<u8>> {
   var hands = List.filled(shard_count, List<u8>())
   for numbered in texts {
     var position: Size = 0
-    words.each(numbered.text, word => {
+    words.each(numbered.text, rules, word => {
       position += 1
       edit hand = hands[crc.crc32c(0, word) % shard_count]
       put_length_prefixed(edit hand, word)

@@ -1,7 +1,7 @@
 import ./samples { Word, text_of }
 
 fn invert(texts: [List<Word>], round_bytes: Size) -> List<Inverted> {
-  var inverter = Inverter(round_bytes)
+  var inverter = Inverter(:spelled_out, round_bytes)
   for document, text in texts { inverter.add(document, text_of(text)) }
   inverter.finish()
 }

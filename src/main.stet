@@ -90,9 +90,9 @@ fn run_search(index: Path, text: Str, options: Search) -> u8 {
   claim never uses files except [files.read]
 
   // It looks for all of the words that were asked for.
-  claim before search.hits(_, sought) { sought == words.list(text) }
+  claim before search.hits(_, sought) { sought == words.list(text, :as_filed) }
 
-  sought = Phrase.of(words.list(text)) else fail NoWords {}
+  sought = Phrase.of(words.list(text, :as_filed)) else fail NoWords {}
   snapshot = store.snapshot(index)
   hits = search.hits(snapshot, sought)
   io.with_stdout(

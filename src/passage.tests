@@ -26,9 +26,9 @@ test "no control character or line separator reaches a passage" {
 }
 
 test "the marked words are the match's" (text: Text, pick: u8, context: u8) {
-  all = words.list(text)
+  all = words.list(text, :as_filed)
   if all.is_empty() { return }
   at = pick % all.size
   passage = passages(text, [at + 1], 1, context % 3)[0]
-  expect words.list(text[passage.offset..])[0] == all[at]
+  expect words.list(text[passage.offset..], :as_filed)[0] == all[at]
 }

@@ -5,7 +5,8 @@ import ./words
 with Fs, Disk, FileInfo, FileControl = FakeDisk.new()
 
 fn found(texts: [List<Word>], sought: [Word], block_size: u8 = 0) -> List<(Size, List<Size>)> {
-  matched = matches(segment_of(texts, block_size), words.list(text_of(sought)), _ => true)
+  matched =
+    matches(segment_of(texts, block_size), words.list(text_of(sought), :spelled_out), _ => true)
   matched.map(each => (each.document, each.starts))
 }
 
@@ -63,7 +64,7 @@ test "agrees with a scan, for a long phrase and its near misses" (
 // What a search has read it also holds in memory, decoded, while it tries a document.
 fn reads_to_find(segment: Tree, sought: [Word]) -> Int {
   before = Disk.read_at.calls.size
-  _ = matches(segment, words.list(text_of(sought)), _ => true)
+  _ = matches(segment, words.list(text_of(sought), :spelled_out), _ => true)
   Disk.read_at.calls.size - before
 }
 

@@ -11,7 +11,8 @@ pub fn text_of(words: [Word]) -> Text { words.map(word => Text(word.name)).join(
 // Writes the texts as documents d0, d1 and so on. Tiny blocks give even a few words several chunks
 // and a tree of several levels.
 pub fn segment_of(texts: [List<Word>], block_size: u8) -> Tree {
-  var builder = Builder(tree.Writer(io.open_to_write("segment"), block_size: block_size % 32))
+  writer = tree.Writer(io.open_to_write("segment"), block_size: block_size % 32)
+  var builder = Builder(writer, :spelled_out)
   for number, words in texts {
     builder.add(Document { id: "d{number}", text: text_of(words) })
   }

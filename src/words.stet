@@ -3,6 +3,12 @@
 import codec
 import sha256
 import unicode
+import ./symbols
+
+// How a text is read before it's split. An index keeps the rules that it was made with.
+pub type Rules =
+  | as_filed     // a symbol such as ㎜ is punctuation
+  | spelled_out  // it's the letters that it stands for
 
 // The bytes of a text that one word takes up.
 pub data Span { start: Size, end: Size }
@@ -76,7 +82,18 @@ inline fn end_of_word(text: [u8], from: Size, first: Role) -> Size {
 }
 
 // Calls `visit` with each word as the index spells it: in lower case, and in one Unicode form.
-pub fn each(text: Str, visit: fn([u8])) {
+pub fn each(text: Str, rules: Rules, visit: fn([u8])) {
+  if is_read_as_filed(text, rules) {
+    split(text, visit)
+  } else {
+    split(symbols.spell_out(text), visit)
+  }
+}
+
+// Most texts are ASCII, which has nothing to spell out, so this saves copying them.
+fn is_read_as_filed(text: Str, rules: Rules) -> Bool { rules is :as_filed or text.is_ascii() }
+
+fn split(text: Str, visit: fn([u8])) {
   var at: Size = 0, spelling = List<u8>()
   while next(text, at) is some(span) {
     spelling.clear()
@@ -108,8 +125,8 @@ fn fold(word: Str) -> Text {
   unicode.nfkc(unicode.fold_full(unicode.nfkc(visible)))
 }
 
-pub fn list(text: Str) -> List<List<u8>> {
+pub fn list(text: Str, rules: Rules) -> List<List<u8>> {
   var all = List<List<u8>>()
-  each(text, word => all.push(copy word))
+  each(text, rules, word => all.push(copy word))
   all
 }

@@ -1,6 +1,33 @@
 import crc
 
-fn joined(text: Str) -> Text { list(text).map(word => word.utf8_lossy()).join("|") }
+fn joined_by(rules: Rules, text: Str) -> Text {
+  list(text, rules).map(word => word.utf8_lossy()).join("|")
+}
+
+// For a text that has the same words by both rules.
+fn joined(text: Str) -> Text {
+  expect list(text, :as_filed) == list(text, :spelled_out)
+  joined_by(:spelled_out, text)
+}
+
+test "only the new rules spell out a symbol" {
+  for (text, as_filed, spelled_out) in [
+    ("80℃for", "80|for", "80|c|for"),
+    ("№5 5㎜", "5|5", "no|5|5mm"),
+    ("1½in", "11\u{2044}2in", "1|1|2|in"),
+    ("\u{2fa6}属", "属", "金|属"),
+    ("ท\u{e33}", "ท|\u{e4d}\u{e32}", "ท\u{e4d}|\u{e32}"),
+    ("ໜ ゟ", "ຫນ|より", "ຫ|ນ|よ|り"),
+  ] {
+    expect joined_by(:as_filed, text) == as_filed and joined_by(:spelled_out, text) == spelled_out
+  }
+}
+
+test "the marks on names are punctuation" { expect joined("a™b℠cⒶdⓩe") == "a|b|c|d|e" }
+
+test "look-alikes that have no compatibility form differ" {
+  expect joined("\u{2ed1}") != joined("長")
+}
 
 test "case and punctuation don't count" {
   expect joined("A heat-sink,\n(FIG. 3b).") == "a|heat|sink|fig|3b"
@@ -45,20 +72,20 @@ test "a very long word has a short spelling, which depends on all of it" {
 }
 
 // A segment's keys end a word with a zero byte, and a merge takes the empty word for "none yet".
-test "no word is empty or has a control byte" (text: Text) {
-  for word in list(text) { expect not word.is_empty() and word.all(byte => byte >= ' ') }
+test "no word is empty or has a control byte" (text: Text, rules: Rules) {
+  for word in list(text, rules) { expect not word.is_empty() and word.all(byte => byte >= ' ') }
 }
 
-test "a space keeps two texts' words apart" (first: Text, second: Text) {
-  expect list("{first} {second}") == list(first) + list(second)
+test "a space keeps two texts' words apart" (first: Text, second: Text, rules: Rules) {
+  expect list("{first} {second}", rules) == list(first, rules) + list(second, rules)
 }
 
 // Sums up how each character in a range is split and spelled, both inside a word and by itself.
-fn fingerprint(first: u32, end: u32) -> u32 {
+fn fingerprint(rules: Rules, first: u32, end: u32) -> u32 {
   var sum: u32 = 0
   for code in first..end {
     c = Char.of(code) else continue
-    for word in list("a{c}b {c}") {
+    for word in list("a{c}b {c}", rules) {
       expect not word.is_empty() and word.all(byte => byte >= ' ')
       sum = crc.crc32c(crc.crc32c(sum, word), [0])
     }
@@ -72,8 +99,16 @@ fn fingerprint(first: u32, end: u32) -> u32 {
 // the wrong words of others. The numbers may only change with the header in manifest.stet.
 test "every character is split and spelled as format 1 has it" {
   set_time_limit(120s)
-  expect fingerprint(0, 0x80) == 2129751702
-  expect fingerprint(0x80, 0x1_0000) == 2430874242
-  expect fingerprint(0x1_0000, 0x4_0000) == 1882787157
-  expect fingerprint(0x4_0000, 0x11_0000) == 792689511
+  expect fingerprint(:as_filed, 0, 0x80) == 2129751702
+  expect fingerprint(:as_filed, 0x80, 0x1_0000) == 2430874242
+  expect fingerprint(:as_filed, 0x1_0000, 0x4_0000) == 1882787157
+  expect fingerprint(:as_filed, 0x4_0000, 0x11_0000) == 792689511
+}
+
+test "every character is split and spelled as format 2 has it" {
+  set_time_limit(120s)
+  expect fingerprint(:spelled_out, 0, 0x80) == 2129751702
+  expect fingerprint(:spelled_out, 0x80, 0x1_0000) == 3462879336
+  expect fingerprint(:spelled_out, 0x1_0000, 0x4_0000) == 2928261336
+  expect fingerprint(:spelled_out, 0x4_0000, 0x11_0000) == 792689511
 }
