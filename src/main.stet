@@ -103,7 +103,7 @@ fn run_search(index: Path, text: Str, options: Search) -> u8 {
       }
 
       document = search.text_at(snapshot, hit.place)
-      for found in passage.passages(document, hit.starts, sought.size, options.context) {
+      for found in passage.passages(document, :as_filed, hit.starts, sought.size, options.context) {
         print("{hit.id}\t{found.offset}\t{found.line}\n")
       }
     }

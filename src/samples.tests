@@ -20,3 +20,25 @@ pub fn segment_of(texts: [List<Word>], block_size: u8) -> Tree {
   root = builder.finish().root
   Tree(io.open("segment"), root)
 }
+
+// There's a piece for each way that a character is read, and for what it may combine with.
+pub table Piece | character: Str {
+  one           | "1"
+  letter        | "m"
+  space         | " "
+  han           | "金"
+  thai          | "ท"
+  accent        | "\u{301}"
+  unit          | "㎜"
+  degrees       | "℃"
+  radical       | "\u{2fa6}"
+  company       | "㍿"
+  half          | "½"
+  item          | "⑴"
+  square        | "²"
+  sara_am       | "\u{e33}"
+  trademark     | "™"
+  comma         | "，"
+}
+
+pub fn written(pieces: [Piece]) -> Text { pieces.map(piece => Text(piece.character)).join("") }

@@ -2,6 +2,7 @@
 import unicode
 import server/scenarios
 import ./commands { add, found, ok, with_index }
+import ./samples { Piece, written }
 
 test "a word that's written as a symbol is found" with scenarios {
   with_index(() => {
@@ -84,37 +85,15 @@ test "every character finds what its spelled-out form does, in the text or the p
   })
 }
 
-// There's a piece for each way that a character is read, and for what it may combine with.
-table Piece | written: Str {
-  one       | "1"
-  letter    | "m"
-  space     | " "
-  han       | "金"
-  thai      | "ท"
-  accent    | "\u{301}"
-  unit      | "㎜"
-  degrees   | "℃"
-  radical   | "\u{2fa6}"
-  company   | "㍿"
-  half      | "½"
-  item      | "⑴"
-  square    | "²"
-  sara_am   | "\u{e33}"
-  trademark | "™"
-  comma     | "，"
-}
-
-fn text_of(pieces: [Piece]) -> Text { pieces.map(piece => Text(piece.written)).join("") }
-
 test "any mix of symbols finds what its spelled-out form does" (
   before: List<Piece>,
   sought: List<Piece>,
   after: List<Piece>,
 ) with scenarios {
   with_index(() => {
-    phrase = text_of(sought + [:one])
+    phrase = written(sought + [:one])
     for (id, gap) in [("apart", " "), ("joined", "")] {
-      text = "{text_of(before)}{gap}{phrase}{gap}{text_of(after)}"
+      text = "{written(before)}{gap}{phrase}{gap}{written(after)}"
       add([("{id}-symbol", text), ("{id}-spelled", spelled_text(text))])
     }
 

@@ -1,6 +1,7 @@
 // Spells out the characters that stand for others, such as ℃, ㎜ and ½, so that a text can be split
 // into the words that its reader sees. This is part of format 2's rules for words.
 import unicode
+import ./words { Span }
 
 // What each character is read as, if that isn't the character itself.
 const readings = all_readings()
@@ -59,4 +60,28 @@ pub fn spell_out(text: Str) -> Text {
 
   spelled.add(text[at..])
   spelled
+}
+
+// Says which bytes of a filed text each part of its spelled-out form came from. The symbols before
+// `next` have made that form `growth` bytes longer, or shorter if it's negative.
+pub type Origins { filed: Str, next: Symbol?, growth: Int = 0 }
+
+pub fn Origins.new(filed: Str) -> Origins { Origins { filed, next: next_symbol(filed, 0) } }
+
+// A span that has any of a symbol's reading takes in all of the symbol. Spans have to be asked for
+// in rising order, and can't be empty.
+pub fn Origins.of(edit self, spelled: Span) -> Span {
+  start = @of_byte(spelled.start).start
+  Span { start, end: @of_byte(spelled.end - 1).end }
+}
+
+fn Origins.of_byte(edit self, at: Size) -> Span {
+  while @next is some(symbol) and at >= symbol.start + @growth {
+    Symbol { start, end, reading } = symbol
+    if at < start + @growth + reading.size { return Span { start, end } }
+    @growth += reading.size - (end - start)
+    @next = next_symbol(@filed, end)
+  }
+
+  Span { start: at - @growth, end: at - @growth + 1 }
 }

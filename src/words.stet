@@ -56,7 +56,7 @@ inline fn role_at(text: [u8], at: Size) -> (Role, Size) {
 }
 
 // Returns the first word that starts at `from` or later.
-pub inline fn next(text: Str, from: Size) -> Span? {
+inline fn next(text: Str, from: Size) -> Span? {
   var start = from
   while start < text.size {
     (role, size) = role_at(text, start)
@@ -79,6 +79,19 @@ inline fn end_of_word(text: [u8], from: Size, first: Role) -> Size {
   }
 
   end
+}
+
+// Calls `visit` with where each word is in the text as it was filed, until it returns false. The
+// words of one symbol, such as the 1 and the 2 of ½, each take in all of it.
+pub fn each_span(text: Str, rules: Rules, visit: fn(Span) -> Bool) {
+  if is_read_as_filed(text, rules) { return visit_spans(text, visit) }
+  var origins = symbols.Origins(text)
+  visit_spans(symbols.spell_out(text), span => visit(origins.of(span)))
+}
+
+fn visit_spans(text: Str, visit: fn(Span) -> Bool) {
+  var at: Size = 0
+  while next(text, at) is some(span) and visit(span) { at = span.end }
 }
 
 // Calls `visit` with each word as the index spells it: in lower case, and in one Unicode form.
