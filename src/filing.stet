@@ -9,10 +9,14 @@ import ./names {
 import ./segment { Ids }
 import ./store
 import ./tree
+import ./words { Rules }
 
 pub data BadLine { number: Int, problem: Text }
 
 pub data UnknownId { id: Text }
+
+// An index with other rules for words was put in this one's place while a batch was being read.
+pub data FormatChanged {}
 
 // How many ids a batch brought in, how many it gave a new text, and those that it was too late for.
 pub data Added { new: Size = 0, amended: Size = 0, withdrawn: List<Text> = [] }
@@ -21,13 +25,14 @@ pub data Added { new: Size = 0, amended: Size = 0, withdrawn: List<Text> = [] }
 pub fn add(index: Path, take input: io.Reader) -> Added {
   _turn = io.lock("{index}/incoming/")
   staged: Path = "{index}/incoming/batch"
-  commit(index, staged, write_batch(staged, input)) catch e {
+  rules = store.load(index).rules
+  commit(index, staged, write_batch(staged, rules, input), rules) catch e {
     io.remove(staged) catch _ {}  // The first failure is the one to report. The next batch retries.
     fail e
   }
 }
 
-fn write_batch(staged: Path, take input: io.Reader) -> Batch {
+fn write_batch(staged: Path, rules: Rules, take input: io.Reader) -> Batch {
   // Writing over a leftover could reach a live segment, if a power cut left that under both names.
   // So the only file that's opened for writing is one that this call has made.
   claim never uses files except [
@@ -40,7 +45,7 @@ fn write_batch(staged: Path, take input: io.Reader) -> Batch {
   ]
 
   io.remove(staged, durable: false)
-  var builder = Builder(tree.Writer(io.create_new(staged, replacing: none)), :as_filed), number = 0
+  var builder = Builder(tree.Writer(io.create_new(staged, replacing: none)), rules), number = 0
   input.each_line(line => {
     number += 1
     if line.trim().is_empty() { return }
@@ -54,7 +59,7 @@ fn write_batch(staged: Path, take input: io.Reader) -> Batch {
   builder.finish()
 }
 
-fn commit(index: Path, staged: Path, written: Batch) -> Added {
+fn commit(index: Path, staged: Path, written: Batch, rules: Rules) -> Added {
   claim if succeeds and not written.ids.is_empty() { store.save returned _ }
 
   // What's saved is the manifest that was loaded, with this batch's texts in place of earlier ones.
@@ -74,6 +79,7 @@ fn commit(index: Path, staged: Path, written: Batch) -> Added {
   }
 
   store.change(index, (edit latest) => {
+    if latest.rules != rules { fail FormatChanged {} }
     ids = sorted_once_each(written.ids)
     replaced = live_places(index, latest, ids).values()
     io.rename(staged, store.segment_path(index, latest.next_number))

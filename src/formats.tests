@@ -1,7 +1,8 @@
 // The format's number, which is in the manifest's first line.
 import io
-import server/scenarios { read_file_bytes, write_file }
-import ./commands { add_four_batches, lines_of, refusal, with_index }
+import tasks
+import server/scenarios { CommandResult, read_file_bytes, run_command, write_file }
+import ./commands { add, add_four_batches, found, lines_of, ok, refusal, with_index }
 
 fn saved_manifest() -> List<u8> {
   read_file_bytes("ix/manifest") else panic("the index has a manifest")
@@ -69,5 +70,62 @@ test "a first line that gives no format's number is damage" with scenarios {
   with_index(() => {
     write_file("ix/manifest", renumber(saved_manifest(), each("", "x", "9 9", "-1", "\u{1b}9")))
     expect refusal("ix status") == "ix/manifest is damaged or missing"
+  })
+}
+
+// What `create` wrote before there was a format 2.
+const empty_old_manifest = concat([
+  "patents index 1\n",
+  [
+    0xb8, 0x7e, 0xf8, 0x2b, 0x84, 0x96, 0x61, 0xee, 0x81, 0x5f, 0xe9, 0x51, 0xff, 0x60, 0x60, 0x01,
+    0xe0,
+  ],
+])
+
+test "a new index has format 2, and an old one stays as earlier builds can read it" with scenarios {
+  with_index(() => {
+    expect saved_manifest().starts_with("patents index 2\n")
+    write_file("ix/manifest", empty_old_manifest)
+    _ = ok(each("create", "merge"))
+    expect saved_manifest() == empty_old_manifest
+  })
+}
+
+test "damage that turns one format's number into the other's is reported" with scenarios {
+  with_index(() => {
+    is_old = each(true, false)
+    if is_old { write_file("ix/manifest", empty_old_manifest) }
+    add([("KR1", "5㎜ thick")])
+    write_file("ix/manifest", renumber(saved_manifest(), if is_old { "2" } else { "1" }))
+    untouched = everything()
+    for command in [
+      "create", "add -", "withdraw KR1", "search '5 thick'", "show KR1", "merge", "status", "check",
+    ] {
+      expect refusal("ix {command}", lines_of([("KR2", "㎜")]))
+        == "ix/manifest is damaged or missing"
+      expect everything() == untouched
+    }
+  })
+}
+
+test "a batch isn't committed to an old index that was restored while it was read" with scenarios {
+  with_index(() => {
+    // The batch has been split into words by the time that it waits for this lock.
+    var turn: io.Lock? = io.lock("ix/")
+    (_, result) = tasks.all(
+      () => {
+        _ = tasks.sleep(10s)
+        write_file("ix/manifest", empty_old_manifest)
+        turn = none
+      },
+      () => run_command("ix add -", input: lines_of([("KR1", "5㎜ thick")])),
+    )
+
+    expect result == CommandResult {
+      exit_code: 2,
+      stderr: "patents: ix was replaced by an index of another format. Nothing was added\n",
+    }
+
+    expect found("thick") == ""
   })
 }

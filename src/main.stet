@@ -5,7 +5,7 @@ import cli
 import io
 import system
 import ./damage { Damaged }
-import ./filing { BadLine, UnknownId }
+import ./filing { BadLine, FormatChanged, UnknownId }
 import ./merging { Abandoned, Allowance, describe, describe_progress }
 import ./names { stays_sound }
 import ./passage
@@ -89,11 +89,12 @@ fn run_add(index: Path, file: Path?) {
 fn run_search(index: Path, text: Str, options: Search) -> u8 {
   claim never uses files except [files.read]
 
-  // It looks for all of the words that were asked for.
-  claim before search.hits(_, sought) { sought == words.list(text, :as_filed) }
+  // It looks for all of the words that were asked for, as the index's own rules split them.
+  claim before search.hits(searched, sought) { sought == words.list(text, searched.manifest.rules) }
 
-  sought = Phrase.of(words.list(text, :as_filed)) else fail NoWords {}
   snapshot = store.snapshot(index)
+  rules = snapshot.manifest.rules
+  sought = Phrase.of(words.list(text, rules)) else fail NoWords {}
   hits = search.hits(snapshot, sought)
   io.with_stdout(
     print => for hit in hits.first_items(options.limit else hits.size) {
@@ -103,7 +104,7 @@ fn run_search(index: Path, text: Str, options: Search) -> u8 {
       }
 
       document = search.text_at(snapshot, hit.place)
-      for found in passage.passages(document, :as_filed, hit.starts, sought.size, options.context) {
+      for found in passage.passages(document, rules, hit.starts, sought.size, options.context) {
         print("{hit.id}\t{found.offset}\t{found.line}\n")
       }
     }
@@ -219,6 +220,7 @@ pub fn main() -> u8 {
       FolderProblem(:unknown_format(number)) =>
         "{name}: the index has format {number}, which this program can't read"
       BadLine(line) => "line {line.number}: {line.problem}. Nothing was added"
+      FormatChanged(_) => "{name} was replaced by an index of another format. Nothing was added"
       UnknownId(unknown) => "{unknown.id} was never filed. Nothing was withdrawn"
       NoWords(_) => "the phrase has no words in it"
     }

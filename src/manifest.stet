@@ -6,6 +6,7 @@ import crc
 import ./document_set { DocumentSet }
 import ./names { Names, are_live_texts, copies_ids, is_sound, keeps_ids, takes_batch, withdraws }
 import ./tree
+import ./words { Rules }
 
 // `dead` has the documents that have been replaced or withdrawn. The others are live.
 pub data Segment { root: tree.Root, documents: Size, dead: DocumentSet }
@@ -78,6 +79,7 @@ pub type Manifest {
   pub readonly next_number: Size = 1,
   pub readonly withdrawn: Set<Text> = Set(),  // Kept for good, to refuse later texts for these ids.
   pub readonly merge: Merge? = none,
+  pub readonly rules: Rules = :spelled_out,
 }
   // A number is never used twice, so a search that has an older manifest can't open a wrong file.
   claim every number, _ in @segments { number < @next_number }
@@ -107,7 +109,11 @@ pub type Manifest {
     every id in old @withdrawn { @withdrawn.has(id) }
   }
 
-pub Manifest is Bytes { is_saved = true }
+// The rules are saved as the format's number, so earlier builds can still read an old index.
+pub Manifest is Bytes {
+  is_saved = true
+  skip rules
+}
 
 spec fn revives_nothing(before: Manifest, after: Manifest) -> Bool {
   every place: Place {
@@ -311,26 +317,39 @@ fn died_since(segments: Map<Size, Segment>, sources: [Place]) -> DocumentSet {
   dead
 }
 
-// The number here covers the segments' layout and the rules for words too. golden.tests fails if
-// they change under it.
-const header = "patents index 1\n"
+// The number in a manifest's first line covers the segments' layout and the rules for words too.
+// golden.tests fails if they change under it.
+table format_of(rules: Rules) -> Str {
+  :as_filed    => "1"
+  :spelled_out => "2"
+}
+
+const header_start = "patents index "
+
+fn header(rules: Rules) -> Text { "{header_start}{format_of(rules)}\n" }
+
+// Both formats have the same layout, so damage to the number could have an index read by the wrong
+// rules. Format 2's checksum covers its header, so that no body has the same one in both.
+fn checksum(rules: Rules, body: [u8]) -> u32 {
+  crc.crc32c(if rules is :as_filed { 0 } else { crc.crc32c(0, header(rules)) }, body)
+}
 
 // Returns the format's number, if the first line has one that this program doesn't know.
 pub fn unknown_format(saved: [u8]) -> Text? {
-  number = try saved.cut('\n').0.strip_prefix("patents index ")
+  number = try saved.cut('\n').0.strip_prefix(header_start)
   if number.is_empty() or not number.all(byte => byte.is_digit()) { return none }
-  if number == "1" { none } else { number.utf8_lossy() }
+  if Rules.all.any(rules => number == format_of(rules)) { none } else { number.utf8_lossy() }
 }
 
 pub fn Manifest.encode(self) -> List<u8> {
   body = bytes.encode(self)
-  concat([header, crc.crc32c(0, body).le_bytes(), body])
+  concat([header(@rules), checksum(@rules, body).le_bytes(), body])
 }
 
 // Returns none if the bytes are damaged.
 pub fn decode(saved: [u8]) -> Manifest? {
-  rest = try saved.strip_prefix(header)
-  checksum = try rest.le32(0)
-  if crc.crc32c(0, rest[4..]) != checksum { return none }
-  bytes.try_decode<Manifest>(rest[4..])
+  rules = try Rules.all.first_where(rules => saved.starts_with(header(rules)))
+  rest = saved[header(rules).size..]
+  if try rest.le32(0) != checksum(rules, rest[4..]) { return none }
+  Manifest { ..try bytes.try_decode<Manifest>(rest[4..]), rules }
 }

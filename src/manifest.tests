@@ -48,3 +48,20 @@ test "a merge of nothing but dead documents leaves no segment" {
   manifest.finish_merge(root)
   expect not manifest.needs_file(1) and not manifest.needs_file(2)
 }
+
+test "a manifest keeps its rules, and no damage to its first line gives it others" (
+  rules: Rules,
+  ids: List<Text>,
+) {
+  var manifest = Manifest { rules }
+  manifest.add_batch(root, ids, [])
+  intact = manifest.encode()
+  expect decode(intact) == manifest
+  for at in 0..header(rules).size {
+    for byte in 0..=255 {
+      var damaged = copy intact
+      damaged[at] = u8(byte)
+      expect damaged == intact or decode(damaged) is none
+    }
+  }
+}
