@@ -101,3 +101,17 @@ test "passages keep to the filed text, whatever symbols it has" (
 ) {
   for text in [written(pieces), any_text] { check_every_passage(text, 1 + length % 3, context % 3) }
 }
+
+test "a long text has the same spans wherever its pieces end" (
+  pieces: List<Piece>,
+  any_text: Text,
+  shift: u8,
+) {
+  for unit in [written(pieces), any_text] {
+    text = " ".repeat(shift) + unit.repeat(2000 / (unit.size + 1) + 1)
+    expect words_until_past(text, :spelled_out, text.size * 9) == spans_by_table(text)
+    for rules in Rules.all {
+      expect words_until_past(text, rules, text.size * 9).size == words.list(text, rules).size
+    }
+  }
+}

@@ -6,6 +6,9 @@ import ./words { Span }
 // What each character is read as, if that isn't the character itself.
 const readings = all_readings()
 
+// Whether each run of 16 characters has any readings. Most scripts have none, and this is quicker.
+const runs_with_readings = mark_runs()
+
 fn all_readings() -> Map<Char, Text> {
   // Trying every character would slow the build down, and these include all that have another form.
   ranges = unicode.property_ranges("Changes_When_NFKC_Casefolded") else panic("it's a property")
@@ -20,6 +23,12 @@ fn all_readings() -> Map<Char, Text> {
   all
 }
 
+fn mark_runs() -> List<Bool> {
+  var runs = List.filled(0x11_0000 / 16, false)
+  for c, _ in readings { runs[Int(c) / 16] = true }
+  runs
+}
+
 fn reading_of(c: Char) -> Text? {
   // These mark a name, and spelling them out would make them part of it.
   if c is '™' | '℠' | 'Ⓐ'..='ⓩ' { return none }
@@ -29,6 +38,8 @@ fn reading_of(c: Char) -> Text? {
   if form.contains("\u{2044}") { return " {form} " }  // The fraction slash.
   if unicode.category(c).label[0] == 'S' { "{form} " } else { form }
 }
+
+pub inline fn is_symbol(c: Char) -> Bool { runs_with_readings[Int(c) / 16] and readings.has(c) }
 
 // A character that's read as something else, and the bytes of its text that it takes up.
 data Symbol { start: Size, end: Size, reading: Str }
@@ -43,12 +54,17 @@ fn next_symbol(text: Str, from: Size) -> Symbol? {
     }
 
     (c, size) = text.bytes.decode_char(start) else panic("a symbol ends between characters")
-    if readings.get(c) is some(reading) { return Symbol { start, end: start + size, reading } }
+    if is_symbol(c) {
+      return Symbol { start, end: start + size, reading: readings[c] }
+    }
+
     start += size
   }
 
   none
 }
+
+pub fn has_any(text: Str) -> Bool { not text.is_ascii() and next_symbol(text, 0) is not none }
 
 pub fn spell_out(text: Str) -> Text {
   var spelled = "", at: Size = 0

@@ -18,7 +18,7 @@ test "the table leaves out no character" {
   set_time_limit(120s)
   for code in 0..0x11_0000 {
     c = Char.of(u32(code)) else continue
-    expect readings.get(c) == reading_of(c)
+    expect readings.get(c) == reading_of(c) and is_symbol(c) == readings.has(c)
   }
 }
 

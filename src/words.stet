@@ -13,6 +13,8 @@ pub type Rules =
 // The bytes of a text that one word takes up.
 pub data Span { start: Size, end: Size }
 
+fn Span.after(self, size: Size) -> Span { Span { start: size + @start, end: size + @end } }
+
 // The part that a character plays in a word.
 type Role =
   | letter    // begins or continues a word
@@ -21,6 +23,7 @@ type Role =
   | separator
 
 const max_spelling_size = 128
+const piece_size = 512
 const ascii_letters = ascii_set_where(c => c is 'a'..='z' | 'A'..='Z' | '0'..='9')
 
 fn role_of(c: Char) -> Role {
@@ -84,14 +87,41 @@ inline fn end_of_word(text: [u8], from: Size, first: Role) -> Size {
 // Calls `visit` with where each word is in the text as it was filed, until it returns false. The
 // words of one symbol, such as the 1 and the 2 of ½, each take in all of it.
 pub fn each_span(text: Str, rules: Rules, visit: fn(Span) -> Bool) {
-  if is_read_as_filed(text, rules) { return visit_spans(text, visit) }
-  var origins = symbols.Origins(text)
-  visit_spans(symbols.spell_out(text), span => visit(origins.of(span)))
+  // A passage may be near the start of a long text, so that's read a piece at a time.
+  var start: Size = 0, wants_more = true
+  while wants_more and start < text.size {
+    piece = text[start..gap_from(text, start + piece_size)]
+    if is_read_as_filed(piece, rules) {
+      wants_more = visit_spans(piece, span => visit(span.after(start)))
+    } else {
+      var origins = symbols.Origins(piece)
+      spelled = symbols.spell_out(piece)
+      wants_more = visit_spans(spelled, span => visit(origins.of(span).after(start)))
+    }
+
+    start += piece.size
+  }
 }
 
-fn visit_spans(text: Str, visit: fn(Span) -> Bool) {
+// Returns false if `visit` did.
+fn visit_spans(text: Str, visit: fn(Span) -> Bool) -> Bool {
   var at: Size = 0
-  while next(text, at) is some(span) and visit(span) { at = span.end }
+  while next(text, at) is some(span) {
+    if not visit(span) { return false }
+    at = span.end
+  }
+
+  true
+}
+
+// Returns the first place, from `from` on, that no word runs across by either rules.
+fn gap_from(text: Str, from: Int) -> Size {
+  for at in from..text.size {
+    (c, _) = text.bytes.decode_char(at) else continue
+    if role_of(c) is :separator | :whole and not symbols.is_symbol(c) { return at }
+  }
+
+  text.size
 }
 
 // Calls `visit` with each word as the index spells it: in lower case, and in one Unicode form.
@@ -103,8 +133,10 @@ pub fn each(text: Str, rules: Rules, visit: fn([u8])) {
   }
 }
 
-// Most texts are ASCII, which has nothing to spell out, so this saves copying them.
-fn is_read_as_filed(text: Str, rules: Rules) -> Bool { rules is :as_filed or text.is_ascii() }
+// Most texts have nothing to spell out, so this saves copying them.
+fn is_read_as_filed(text: Str, rules: Rules) -> Bool {
+  rules is :as_filed or not symbols.has_any(text)
+}
 
 fn split(text: Str, visit: fn([u8])) {
   var at: Size = 0, spelling = List<u8>()

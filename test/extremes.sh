@@ -1,5 +1,6 @@
 #!/bin/sh
-# Runs the built program on a great many documents, a very long document and a very long word.
+# Runs the built program on a great many documents, a very long document, a very long word
+# and a very long run of symbols.
 set -eu
 
 expect_equal() {
@@ -16,6 +17,8 @@ check_searches() {
   expect_equal "$(count 'of the heat')" 'long 1999999'
   expect_equal "$("$PROGRAM" ix search 'of end' | cut -f 2)" 33999997
   expect_equal "$(count "dna $(repeat ACGT 20000)")" 'gene 1'
+  expect_equal "$(count '5mm 1/2 金')" 'symbols 500000'
+  expect_equal "$("$PROGRAM" ix search '2 金 last' --context 0 | cut -f 2-)" "$(printf '4499995\t…«½⾦ last»')"
 }
 
 "$PROGRAM" ix create
@@ -23,6 +26,7 @@ seq 500000 | sed 's/.*/{"id": "T&", "text": "gear number &"}/' | "$PROGRAM" ix a
 {
   printf '{"id": "long", "text": "'; repeat 'the heat sink of ' 2000000; echo 'end"}'
   printf '{"id": "gene", "text": "dna '; repeat acgt 20000; printf ' '; repeat a 9000000; echo '"}'
+  printf '{"id": "symbols", "text": "'; repeat '5㎜½⾦' 500000; echo ' last"}'
 } | "$PROGRAM" ix add -
 "$PROGRAM" ix withdraw T5
 check_searches
