@@ -23,6 +23,11 @@ pub data Added { new: Size = 0, amended: Size = 0, withdrawn: List<Text> = [] }
 
 // Commits a batch that has a JSON document on each line, or none of it if a line is wrong.
 pub fn add(index: Path, take input: io.Reader) -> Added {
+  // A batch joins only an index that has the rules by which its words were split.
+  claim before store.save(_, saved) {
+    every Builder.new(_, used) returned _ { used == saved.rules }
+  }
+
   _turn = io.lock("{index}/incoming/")
   staged: Path = "{index}/incoming/batch"
   rules = store.load(index).rules

@@ -34,6 +34,11 @@ claim before store.save(_, saved) inside store.change, store.create {
   }
 }
 
+// Nor does it change an index's rules for words.
+claim before store.save(_, saved) inside store.change, store.create {
+  every store.load returned loaded { saved.rules == loaded.rules }
+}
+
 claim never uses io.save except [store.save]
 
 // Searches patent filings for exact phrases. INDEX is the folder that holds the index.
@@ -91,6 +96,11 @@ fn run_search(index: Path, text: Str, options: Search) -> u8 {
 
   // It looks for all of the words that were asked for, as the index's own rules split them.
   claim before search.hits(searched, sought) { sought == words.list(text, searched.manifest.rules) }
+
+  // Its passages count words by those rules too.
+  claim before passage.passages(_, passed, _, _, _) {
+    every store.snapshot returned searched { passed == searched.manifest.rules }
+  }
 
   snapshot = store.snapshot(index)
   rules = snapshot.manifest.rules
