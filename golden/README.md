@@ -1,5 +1,6 @@
-index-1/ is an index in format 1, as the build of commit 7f3bfdd wrote it. src/golden.tests checks
-that today's build still reads it. **Never write it again with a later build**, since its age is the
-test. A new format gets a new header and a new folder here.
+index-1/ is an index in format 1, as the build of commit 7f3bfdd wrote it, and index-2/ is one in
+format 2, from commit 501961a. src/golden.tests checks that today's build still reads them. **Never
+write one again with a later build**, since its age is the test. A new format gets a new header and
+a new folder here.
 
-make-index-1.sh shows what went into it.
+make-index-1.sh and make-index-2.sh show what went into them.

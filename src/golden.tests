@@ -1,6 +1,6 @@
-// Opens an index that an earlier build wrote. If one of these tests fails, the indexes that users
+// Opens indexes that earlier builds wrote. If one of these tests fails, the indexes that users
 // already have would be misread. Either undo the change, or make it a new format, with a new header
-// in manifest.stet. Don't write golden/index-1 again.
+// in manifest.stet. Don't write those in golden/ again.
 import server/scenarios { read_file_bytes, run_command, write_file }
 import ./commands { add, found, lines_of, ok, refusal }
 import ./main
@@ -80,5 +80,21 @@ test "an old index keeps its rules for symbols, through batches and merges" with
     for phrase in ["5mm", "no 5", "1 1/2 inch", "金属", "ทํา"] { expect found(phrase) == "" }
     expect refusal("ix search ㎜") == "the phrase has no words in it"
     expect read_file_bytes("ix/manifest")?.starts_with("patents index 1\n") == true
+  })
+}
+
+const format_2_files = embed "../golden/index-2/"
+
+test "an index in format 2 gives the answers that it always did" with scenarios {
+  scenarios.run(main.main, autostart: false, () => {
+    for (name, contents) in format_2_files { write_file("ix/{name}", contents) }
+    if each(true, false) {
+      expect ok("merge") == "resuming 1, 2 into 3 after the word \"5mm\"\nmerged 1, 2 into 3\n"
+    }
+
+    expect ok("search '5mm thick and 1 1/2' --context 2")
+      == "KR1\t15\t…5 is «5㎜ thick and 1½» inch wide.\n"
+    expect ok("search '金属の板 teflon at 80 °C'") == "JP1\t0\t«⾦属の板, Teflon™ at 80℃»\n"
+    expect found("5mm") == "KR1\t1\n" and ok("check") == ""
   })
 }
