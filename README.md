@@ -47,6 +47,52 @@ On four cores, a batch of 8,000 generated filings (300 MB) takes 3 s and 370 MB 
 four of those takes 6 s and a few MB. Counting a phrase's matches in them takes 0.06 s, or 0.3 s for
 the two commonest words. The index is about 1.4 times the size of its texts.
 
+## Symbols
+A new index reads each character of a text or a phrase as its Unicode compatibility form (NFKC). So
+"5mm thick" finds "5㎜ thick", "80 °C for" finds "80℃for", "1 1/2" finds "1½", and "金属" finds
+"⾦属" from a PDF, and each works the other way round. ™, ℠ and Ⓐ to ⓩ are punctuation. Passages,
+offsets and `show` keep to the text as it was filed.
+
+Look-alikes that have no compatibility form still differ, so "長" misses "⻑". Also, a symbol ends
+its word, so "㎝²" is "cm 2", and differs from "cm²" and "㎠", which are "cm2".
+
+`head -n 1 ix/manifest` tells which rules an index has:
+
+| First line | Rules |
+|-|-|
+| `patents index 2` | The ones above |
+| `patents index 1` | The old ones, by which ℃, ㎜ and ⾦ are punctuation. Later batches and merges keep them |
+| Another number | Unknown to this program, which says so and changes nothing. Use a newer one |
+
+### Moving an old index to the new rules
+Build a new index from the batches, and **repeat the withdrawals before anyone searches it**. Stop
+adding, withdrawing and merging first. This script takes every batch that was committed, in the order
+that they were, since the last text wins. It learns the withdrawn ids by adding the batches to a
+scratch copy of the old index, which names each one that it leaves out.
+
+```sh
+set -e
+mkdir move
+cp -al ix move/scratch
+./patents move/new create
+for batch in "$@"; do
+  ./patents move/new add "$batch"
+  ./patents move/scratch add "$batch" 2>> move/left-out
+done
+sed -n 's/^patents: left out \(.*\), which was withdrawn$/\1/p' move/left-out > move/withdrawn
+xargs -r -d '\n' -a move/withdrawn ./patents move/new withdraw --
+./patents move/new merge --all
+counts() { ./patents "$1" status | head -n 1; }
+[ "$(counts move/new)" = "$(counts ix)" ] || { echo 'The indexes differ' >&2; exit 1; }
+mv ix move/old
+mv move/new ix
+```
+
+It replaces ix only if both have the same numbers of live and withdrawn documents. That can't notice
+a missing batch that only amended. Remove move/ afterwards, and take a new backup. If the batches are
+gone, make one with each id that was ever filed, and the text that `show` prints for it, which is
+empty for a withdrawn one.
+
 ## Backups
 Damage is reported but not repaired, so keep a backup. `flock ix cp -a ix backup` takes one while
 other commands run, and `cp -al` is safe too. Restore the whole folder, and not just its manifest.
