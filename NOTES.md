@@ -1,26 +1,11 @@
 # Notes
 
 ## Open questions
-- **Can a withdrawn document be filed again?** SPEC.md says that withdrawn ones never return, so a
-  withdrawal is final: a later batch's text for that id is left out. A mistaken withdrawal can only
-  be made good by filing the text under a new id.
-- **Does punctuation break a phrase?** SPEC.md asks only for consecutive words, so it doesn't.
-  "shaft the" matches "shaft. The", and "3.5" matches "3-5".
-- **Should symbols that stand for words be searchable?** Today ℃, ㎜, № and the Kangxi radicals that
-  text from PDFs often has count as punctuation. So "金属" misses "⾦属", "5mm" misses "5㎜", and
-  "5 thick" matches "5㎜ thick". Also "1/2" misses "½", "106" matches "10⁶", and a few letters (ำ, ໜ,
-  ゟ) miss their two-part spellings. Normalizing a text before it's split would mend all but "10⁶".
-  That needs a format 2 (rule 8), and a better message than "damaged" for another format.
-- **Should withdrawals also be kept outside the index?** Restoring a backup, or rebuilding from the
-  batches, brings back what was withdrawn since, with no warning. So does putting back an older
-  manifest whose segments are all still there, and the next change then removes the newer segments.
-- **Must a withdrawn text leave the disk at once?** It can't be found or shown, but it's readable in
-  its segment until that's merged, which may be never. `merge --all` removes it.
-- **Should a batch say how recent and how long it is?** Today an old batch that's added again
-  replaces newer texts, and one that's cut off at the end of a line is taken as whole.
-- **Should a lost segment be repairable?** Filing its documents again and merging mends damage to
-  its texts or words. But if its file or its ids are lost, every batch and withdrawal may fail until
-  a backup is restored.
+- **Should a superscript join the symbol before it?** The ticket puts a space after every symbol, so
+  "㎝²" is "cm 2" and misses "cm²" and "㎠". Likewise "㎏f" misses "kgf", and "5㎜의" misses "5mm의".
+  Changing that needs a format 3 (rule 8).
+- **Should 🅪, 🅫 and 🅬 be punctuation, as ™ is?** They're trademark signs too, but the ticket doesn't
+  list them. So "Teflon🅪" is the word "teflonmc", which "Teflon" misses.
 
 ## Rules that must always hold
 1. Merging never changes the results of a search.
@@ -29,20 +14,33 @@
 4. A phrase matches only consecutive words within a single document.
 5. A batch or a withdrawal takes effect whole or not at all. Once it's reported, no crash loses it.
 6. An interrupted merge picks up at the last saved word.
-7. A damaged file is reported, and never gives a wrong answer.
-8. An index that an earlier build wrote gives the same answers. The segments' layout and the rules
-   for words change only with the number in the manifest's header.
+7. A damaged file is reported, and never gives a wrong answer, even if the damage changes the
+   format's number.
+8. An index that an earlier build wrote gives the same answers, through any batches and merges. The
+   segments' layout and the rules for words change only with the number in the manifest's header.
 9. No command changes another copy of the index, even one that shares its files by hard links.
+10. In a new index, a symbol and its spelled-out form find the same documents, whether it's in the
+    text or in the phrase.
 
 ## Other rules
 - A word is a run of letters and digits. Case, ligatures, subscripts, full-width forms and soft
   hyphens don't count, but accents do. Nothing is stemmed, and no word is too common to index.
+- Punctuation doesn't break a phrase: "shaft the" matches "shaft. The", and "3.5" matches "3-5".
+- Superscripts are flattened, so "106" matches "10⁶".
+- In a new index, a symbol (category S) that's read as something else is followed by a space, and a
+  fraction has one on each side. So "5㎜" is "5mm", "№5" is "No 5", and "1½" is "1 1/2".
+- A match or a passage that begins or ends inside a character takes in all of it. So two matches in
+  one character print the same line twice. An ellipsis means that some of a word wasn't shown.
 - In Chinese, Japanese, Thai, Lao, Khmer and Myanmar script, each character is a word.
 - Matches may overlap: "a a" occurs twice in "a a a".
 - An id is any text that isn't empty and has no control character. Ids are compared and sorted by
   their bytes.
 - "Latest" means last committed, and within a batch, the last line. So adding an old batch again
-  brings its texts back, unless they were withdrawn.
+  brings its texts back, unless they were withdrawn. A batch's length isn't checked, so one that's
+  cut off at the end of a line is taken as whole.
+- A withdrawal is final. Its text may stay readable on disk until its segment is merged.
+- Restoring a backup, or an older manifest whose segments are all still there, undoes later
+  withdrawals with no warning. The next change then removes the newer segments.
 - A batch's text for a withdrawn id is named on standard error. The rest goes in, and the exit code
   is 0.
 - Withdrawing an id that was never filed fails, and withdraws none of the others. Withdrawing one
@@ -52,11 +50,14 @@
   one whose documents are more than half dead. A live size is estimated from the share of
   documents that are live.
 - A merge that meets a damaged file is given up with an error, and the next one starts afresh.
-- While a listed segment is missing, `add`, `withdraw` and `merge` fail and change nothing.
+- While a listed segment is missing, `add`, `withdraw` and `merge` fail and change nothing. It takes
+  a backup to mend that.
+- `add` fails, and adds nothing, if an index of the other format is restored while it reads a batch.
 - A second `add` waits for the first, and so does a second `merge`. A search never waits, and sees
   the index as it was at one moment.
 - `search` and `show` open every segment, so they fail if there are more than the system's hard
   limit on open files. The other commands still work then.
 - Every command refuses an index whose manifest begins with an unknown format's number. It names
-  that format, exits with 2 and changes nothing. A first line with no number in its place is damage.
+  that format, exits with 2 and changes nothing. A first line with no number in its place is damage,
+  and so is a 1 that has become a 2, or the other way round.
 - `create` on an existing index succeeds, and keeps all that's in it.

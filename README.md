@@ -66,9 +66,9 @@ its word, so "㎝²" is "cm 2", and differs from "cm²" and "㎠", which are "cm
 
 ### Moving an old index to the new rules
 Build a new index from the batches, and **repeat the withdrawals before anyone searches it**. Stop
-adding, withdrawing and merging first. This script takes every batch that was committed, in the order
-that they were, since the last text wins. It learns the withdrawn ids by adding the batches to a
-scratch copy of the old index, which names each one that it leaves out.
+adding, withdrawing and merging first. This script takes every batch that was committed, in the
+order that they were, since the last text wins. It learns the withdrawn ids by adding the batches to
+a scratch copy of the old index, which names each one that it leaves out.
 
 ```sh
 set -e
@@ -89,9 +89,9 @@ mv move/new ix
 ```
 
 It replaces ix only if both have the same numbers of live and withdrawn documents. That can't notice
-a missing batch that only amended. Remove move/ afterwards, and take a new backup. If the batches are
-gone, make one with each id that was ever filed, and the text that `show` prints for it, which is
-empty for a withdrawn one.
+a missing batch that only amended. Remove move/ afterwards, and take a new backup. If the batches
+are gone, make one with each id that was ever filed, and the text that `show` prints for it, which
+is empty for a withdrawn one.
 
 ## Backups
 Damage is reported but not repaired, so keep a backup. `flock ix cp -a ix backup` takes one while
@@ -127,6 +127,9 @@ back. src/names.stet has the exact words.
   matches that it returns are exactly the places where the words are consecutive. Splitting text
   into words, storing their positions, and fetching the right word's list from the right segment are
   only tested.
+- No command changes an index's rules for words. A batch's segment is begun with the rules of the
+  manifest that it joins, and a search's phrase and passages are given those of the one that it
+  read. What the rules do, and that they're saved as the format's number, are only tested.
 - A merge opens no segment for writing but its output. It saves its progress only after that has
   been synced, and switches the manifest only after a check of it has passed. That the check reads
   the whole file is only tested.
@@ -141,16 +144,22 @@ Each proof is about one run. That runs take turns, and what a crash leaves, are 
   model. A merge writes, byte for byte, the file that one batch of the live documents would.
 - Phrases of up to 300 words are told from their near misses, and phrases are found in each script
   that has no spaces.
-- golden/ has an index that an earlier build wrote, with a paused merge. It has to give the same
-  answers, take amendments and finish that merge. A checksum also pins how every Unicode character
-  is split and spelled, so a toolchain whose Unicode tables change that fails the tests.
+- Every character that has a compatibility form, and generated mixes of symbols, find what their
+  spelled-out forms do, in the text and in the phrase. Their passages are compared with a plain
+  model.
+- golden/ has an index of each format that an earlier build wrote, with a paused merge. Each has to
+  give the same answers and finish that merge, and the old one has to keep its rules through batches
+  and amendments. Checksums also pin how every Unicode character is split and spelled in each
+  format, so a toolchain whose Unicode tables change that fails the tests.
+- No command changes an index of an unknown format. A manifest with any one byte of its first line
+  changed is refused.
 - On a simulated disk, `create`, `add`, `withdraw` and `merge` are killed, lose power or meet a
   failing disk at each file operation. Several commands also run at once. Damage at places all
   through a segment is found by `check`, and changes no answer.
 - Generated commands on an index and on a hard-linked backup of it never change each other's files.
   None changes an index whose manifest lists a segment that has gone.
 - The scripts in test/ kill real merges, and try very many documents, very long ones, and more
-  segments than can be open at once.
+  segments than can be open at once. One runs the script above for moving an old index.
 
 ## What's checked as it runs
 Checksums on the manifest, and on every block of a segment, are checked at each read.
