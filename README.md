@@ -145,8 +145,8 @@ Each proof is about one run. That runs take turns, and what a crash leaves, are 
 - Phrases of up to 300 words are told from their near misses, and phrases are found in each script
   that has no spaces.
 - Every character that has a compatibility form, and generated mixes of symbols, find what their
-  spelled-out forms do, in the text and in the phrase. Their passages are compared with a plain
-  model.
+  spelled-out forms do, in the text and in the phrase. The mixes' passages are compared with a
+  plain model.
 - golden/ has an index of each format that an earlier build wrote, with a paused merge. Each has to
   give the same answers and finish that merge, and the old one has to keep its rules through batches
   and amendments. Checksums also pin how every Unicode character is split and spelled in each
