@@ -1,11 +1,7 @@
 # Notes
 
 ## Open questions
-- **Should a superscript join the symbol before it?** The ticket puts a space after every symbol, so
-  "㎝²" is "cm 2" and misses "cm²" and "㎠". Likewise "㎏f" misses "kgf", and "5㎜의" misses "5mm의".
-  Changing that needs a format 3 (rule 8).
-- **Should 🅪, 🅫 and 🅬 be punctuation, as ™ is?** They're trademark signs too, but the ticket doesn't
-  list them. So "Teflon🅪" is the word "teflonmc", which "Teflon" misses.
+None.
 
 ## Rules that must always hold
 1. Merging never changes the results of a search.
@@ -21,6 +17,13 @@
 9. No command changes another copy of the index, even one that shares its files by hard links.
 10. In a new index, a symbol and its spelled-out form find the same documents, whether it's in the
     text or in the phrase.
+11. A search with dates lists exactly the documents that the same search without them would, less
+    those whose current date rules them out. `--limit` applies only after that. An undated document
+    is never ruled out.
+12. A document's date is the last one committed for it. No amendment without a date, merge or crash
+    changes it or loses it.
+13. Changing only a date never changes a document's text, or brings back a replaced or withdrawn one.
+14. An earlier program refuses an index that holds dates.
 
 ## Other rules
 - A word is a run of letters and digits. Case, ligatures, subscripts, full-width forms and soft
@@ -36,13 +39,21 @@
 - An id is any text that isn't empty and has no control character. Ids are compared and sorted by
   their bytes.
 - "Latest" means last committed, and within a batch, the last line. So adding an old batch again
-  brings its texts back, unless they were withdrawn. A batch's length isn't checked, so one that's
-  cut off at the end of a line is taken as whole.
+  brings its texts and dates back, unless they were withdrawn. A batch's length isn't checked, so
+  one that's cut off at the end of a line is taken as whole.
+- A date can be corrected, but not taken away.
+- `add` counts each id once. So a new id that a later line of its batch dates is just new, and a
+  date that's the same as before is still an amendment.
+- A date option may be repeated, and each one applies. Options that no date could meet aren't an
+  error, and leave the undated documents.
+- `show --date` treats an id that was withdrawn or never filed as `show` does, and exits with 1.
+- An index keeps format 1 or 2, which earlier programs read, until a document is dated. It has that
+  format again if every dated document is withdrawn and merged away.
 - A withdrawal is final. Its text may stay readable on disk until its segment is merged.
 - Restoring a backup, or an older manifest whose segments are all still there, undoes later
   withdrawals with no warning. The next change then removes the newer segments.
-- A batch's text for a withdrawn id is named on standard error. The rest goes in, and the exit code
-  is 0.
+- A batch's text or date for a withdrawn id is left out, and the id is named once on standard error.
+  The rest goes in, and the exit code is 0.
 - Withdrawing an id that was never filed fails, and withdraws none of the others. Withdrawing one
   twice succeeds.
 - A passage shows each run of spaces and control characters as one space. `show` changes nothing.
@@ -52,12 +63,13 @@
 - A merge that meets a damaged file is given up with an error, and the next one starts afresh.
 - While a listed segment is missing, `add`, `withdraw` and `merge` fail and change nothing. It takes
   a backup to mend that.
-- `add` fails, and adds nothing, if an index of the other format is restored while it reads a batch.
+- `add` fails, and adds nothing, if an index with the other rules for words is restored while it
+  reads a batch.
 - A second `add` waits for the first, and so does a second `merge`. A search never waits, and sees
   the index as it was at one moment.
 - `search` and `show` open every segment, so they fail if there are more than the system's hard
   limit on open files. The other commands still work then.
 - Every command refuses an index whose manifest begins with an unknown format's number. It names
   that format, exits with 2 and changes nothing. A first line with no number in its place is damage,
-  and so is a 1 that has become a 2, or the other way round.
+  and so is one known format's number that has become another's.
 - `create` on an existing index succeeds, and keeps all that's in it.

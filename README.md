@@ -54,7 +54,8 @@ A new index reads each character of a text or a phrase as its Unicode compatibil
 offsets and `show` keep to the text as it was filed.
 
 Look-alikes that have no compatibility form still differ, so "長" misses "⻑". Also, a symbol ends
-its word, so "㎝²" is "cm 2", and differs from "cm²" and "㎠", which are "cm2".
+its word, so "㎏f" misses "kgf", and "㎝²" is "cm 2", unlike "cm²" and "㎠", which are "cm2". The
+trademark signs 🅪, 🅫 and 🅬 are spelled out, so "Teflon🅪" is "teflonmc", which "Teflon" misses.
 
 `head -n 1 ix/manifest` tells which rules an index has:
 
