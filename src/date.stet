@@ -6,6 +6,11 @@ pub type Date { pub readonly digits: u32 } where digits > 0
 
 pub Date is Ordered
 
+// Takes a date's `digits`, or 0 for none.
+pub fn Date.from_digits(digits: u32) -> Date? {
+  if digits == 0 { none } else { Date { digits } }
+}
+
 pub Date is Shown {
   fn text(self) -> Text {
     (year, month, day) = (@digits / 10_000, @digits / 100 % 100, @digits % 100)

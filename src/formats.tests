@@ -35,7 +35,7 @@ test "no command touches an index of any unknown format, whatever it holds" (
   has_folders: Bool,
 ) with scenarios {
   with_index(() => {
-    unknown = if number is 1 | 2 { "{number}{"0".repeat(30)}" } else { "{number}" }
+    unknown = if number is 1..=4 { "{number}{"0".repeat(30)}" } else { "{number}" }
     write_file("ix/manifest", concat(["patents index {unknown}\n", rest]))
     if has_folders {
       for name in ["incoming/batch", "segments/1", "segments/spare"] {

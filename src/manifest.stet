@@ -1,8 +1,10 @@
-// The manifest says which segments make up the index, and which of their documents no longer count.
-// Segments never change, so saving a new manifest is what commits a change. This module decides
-// what each change does to the manifest, and touches no file.
+// The manifest says which segments make up the index, which of their documents no longer count, and
+// what their dates are. Segments never change, so saving a new manifest is what commits a change.
+// This module decides what each change does to the manifest, and touches no file.
 import bytes { Bytes }
 import crc
+import ./date { Date }
+import ./date_table { DateTable }
 import ./document_set { DocumentSet }
 import ./names { Names, are_live_texts, copies_ids, is_sound, keeps_ids, takes_batch, withdraws }
 import ./tree
@@ -80,6 +82,7 @@ pub type Manifest {
   pub readonly withdrawn: Set<Text> = Set(),  // Kept for good, to refuse later texts for these ids.
   pub readonly merge: Merge? = none,
   pub readonly rules: Rules = :spelled_out,
+  pub readonly dates: DateTable = DateTable(),
 }
   // A number is never used twice, so a search that has an older manifest can't open a wrong file.
   claim every number, _ in @segments { number < @next_number }
@@ -109,10 +112,12 @@ pub type Manifest {
     every id in old @withdrawn { @withdrawn.has(id) }
   }
 
-// The rules are saved as the format's number, so earlier builds can still read an old index.
+// The rules are saved as the format's number, and any dates after the rest, so earlier builds can
+// still read an index that has no dates.
 pub Manifest is Bytes {
   is_saved = true
   skip rules
+  skip dates
 }
 
 spec fn revives_nothing(before: Manifest, after: Manifest) -> Bool {
@@ -130,9 +135,15 @@ pub fn Manifest.needs_file(self, number: Size) -> Bool {
   @segments.has(number) or (@merge is some(merge) and merge.output == number)
 }
 
-// Adds a batch, whose documents have these ids, as the segment `next_number`. `replaced` has the
-// places of those ids' earlier texts.
-pub fn Manifest.add_batch(edit self, root: tree.Root, ids: [Text], replaced: [Place]) {
+// Adds a batch, whose documents have these ids and dates, as the segment `next_number`. `replaced`
+// has the places of those ids' earlier texts.
+pub fn Manifest.add_batch(
+  edit self,
+  root: tree.Root,
+  ids: [Text],
+  replaced: [Place],
+  dates: [Date?] = [],
+) {
   // Of the batch's texts for an id, just the last is live, and none if the id was withdrawn.
   claim every document in 0..ids.size {
     @is_live(Place { segment: old @next_number, document })
@@ -156,9 +167,17 @@ pub fn Manifest.add_batch(edit self, root: tree.Root, ids: [Text], replaced: [Pl
 
   @retire(replaced)
   dead = dead_on_arrival(ids, @withdrawn)
+  @dates.set_segment(@next_number, without_dead(dates, dead))
   @segments[@next_number] = Segment { root, documents: ids.size, dead }
   @next_number += 1
 }
+
+// A date that can never be read shouldn't keep earlier builds from opening the index.
+fn without_dead(dates: [Date?], dead: DocumentSet) -> List<Date?> {
+  List.filled_by(dates.size, document => if dead.has(document) { none } else { dates[document] })
+}
+
+pub fn Manifest.set_date(edit self, place: Place, date: Date) { @dates.set(place, date) }
 
 fn dead_on_arrival(ids: [Text], withdrawn: Set<Text>) -> DocumentSet {
   claim every document in 0..ids.size {
@@ -299,6 +318,12 @@ pub fn Manifest.finish_merge(edit self, root: tree.Root) {
   merge = @merge.take() else panic("only the run that holds the merge lock ends a merge")
   sources = sources_of(merge.inputs)
   dead = died_since(@segments, sources)
+
+  // These are the dates as they are now, since they may have changed during the merge.
+  dates = without_dead(sources.map(source => @dates.get(source)), dead)
+  for number, _ in merge.inputs { @dates.set_segment(number, []) }
+  @dates.set_segment(merge.output, dates)
+
   @segments.retain((number, _) => not merge.inputs.has(number))
   if not sources.is_empty() {
     @segments[merge.output] = Segment { root, documents: sources.size, dead }
@@ -319,37 +344,55 @@ fn died_since(segments: Map<Size, Segment>, sources: [Place]) -> DocumentSet {
 
 // The number in a manifest's first line covers the segments' layout and the rules for words too.
 // golden.tests fails if they change under it.
-table format_of(rules: Rules) -> Str {
-  :as_filed    => "1"
-  :spelled_out => "2"
+table Format        | number: Str | rules: Rules | has_dates: Bool {
+  as_filed          | "1"         | :as_filed    | false
+  spelled_out       | "2"         | :spelled_out | false
+  dated_as_filed    | "3"         | :as_filed    | true
+  dated_spelled_out | "4"         | :spelled_out | true
+}
+
+fn Manifest.format(self) -> Format {
+  Format.all.first_where(format => format.rules == @rules and format.has_dates != @dates.is_empty())
+    else panic("both rules have a format with dates, and one without")
 }
 
 const header_start = "patents index "
 
-fn header(rules: Rules) -> Text { "{header_start}{format_of(rules)}\n" }
+fn Format.header(self) -> Text { "{header_start}{@number}\n" }
 
-// Both formats have the same layout, so damage to the number could have an index read by the wrong
-// rules. Format 2's checksum covers its header, so that no body has the same one in both.
-fn checksum(rules: Rules, body: [u8]) -> u32 {
-  crc.crc32c(if rules is :as_filed { 0 } else { crc.crc32c(0, header(rules)) }, body)
+// Formats share layouts, so damage to the number could have an index read by the wrong rules. From
+// format 2 on, the checksum covers the header, so that no body has the same one in two formats.
+fn Format.checksum(self, body: [u8]) -> u32 {
+  crc.crc32c(if self is :as_filed { 0 } else { crc.crc32c(0, @header()) }, body)
 }
 
 // Returns the format's number, if the first line has one that this program doesn't know.
 pub fn unknown_format(saved: [u8]) -> Text? {
   number = try saved.cut('\n').0.strip_prefix(header_start)
   if number.is_empty() or not number.all(byte => byte.is_digit()) { return none }
-  if Rules.all.any(rules => number == format_of(rules)) { none } else { number.utf8_lossy() }
+  if Format.all.any(format => number == format.number) { none } else { number.utf8_lossy() }
 }
 
 pub fn Manifest.encode(self) -> List<u8> {
-  body = bytes.encode(self)
-  concat([header(@rules), checksum(@rules, body).le_bytes(), body])
+  format = @format()
+  var body = bytes.encode(self)
+  if format.has_dates { bytes.encode_to(@dates, edit body) }
+  concat([format.header(), format.checksum(body).le_bytes(), body])
 }
 
 // Returns none if the bytes are damaged.
 pub fn decode(saved: [u8]) -> Manifest? {
-  rules = try Rules.all.first_where(rules => saved.starts_with(header(rules)))
-  rest = saved[header(rules).size..]
-  if try rest.le32(0) != checksum(rules, rest[4..]) { return none }
-  Manifest { ..try bytes.try_decode<Manifest>(rest[4..]), rules }
+  format = try Format.all.first_where(format => saved.starts_with(format.header()))
+  rest = saved[format.header().size..]
+  if try rest.le32(0) != format.checksum(rest[4..]) { return none }
+
+  var at = 4
+  undated = try bytes.try_decode_at<Manifest>(rest, edit at)
+  dates = if format.has_dates {
+    try bytes.try_decode_at<DateTable>(rest, edit at)
+  } else {
+    DateTable()
+  }
+
+  if at == rest.size { Manifest { ..undated, rules: format.rules, dates } } else { none }
 }

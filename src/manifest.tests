@@ -49,19 +49,51 @@ test "a merge of nothing but dead documents leaves no segment" {
   expect not manifest.needs_file(1) and not manifest.needs_file(2)
 }
 
-test "a manifest keeps its rules, and no damage to its first line gives it others" (
+test "a manifest keeps its rules and dates, and no damage to its first line gives it others" (
   rules: Rules,
   ids: List<Text>,
+  dates: List<Date?>,
 ) {
   var manifest = Manifest { rules }
-  manifest.add_batch(root, ids, [])
+  manifest.add_batch(root, ids, [], dates)
   intact = manifest.encode()
   expect decode(intact) == manifest
-  for at in 0..header(rules).size {
+  for at in 0..manifest.format().header().size {
     for byte in 0..=255 {
       var damaged = copy intact
       damaged[at] = u8(byte)
       expect damaged == intact or decode(damaged) is none
     }
   }
+}
+
+fn in_year(year: Int) -> Date { Date.read("{year}-01-01") else panic("it has four digits") }
+
+test "a merge gives each copy the date that its original has at the switch" {
+  var manifest = Manifest()
+  manifest.add_batch(root, ["a", "b", "c"], [], [in_year(2001), in_year(2002), none])
+  manifest.add_batch(root, ["d", "a"], [Place { segment: 1, document: 0 }], [none, in_year(2003)])
+  manifest.begin_merge([1, 2])
+  manifest.set_date(Place { segment: 1, document: 1 }, in_year(2004))
+  manifest.set_date(Place { segment: 2, document: 0 }, in_year(2005))
+  manifest.finish_merge(root)
+  expect List.filled_by(4, document => manifest.dates.get(Place { segment: 3, document }))
+    == [in_year(2004), none, in_year(2005), in_year(2003)]
+}
+
+test "a manifest has one of the formats with dates just while it holds some" {
+  (rules, undated, dated) = each((Rules.as_filed, "1", "3"), (Rules.spelled_out, "2", "4"))
+  var manifest = Manifest { rules }
+  manifest.withdraw(["gone"], [])
+  manifest.add_batch(root, ["a", "b", "gone"], [], [none, none, in_year(2001)])
+  expect manifest.encode().starts_with("patents index {undated}\n")
+
+  place = Place { segment: 1, document: 1 }
+  manifest.set_date(place, in_year(2002))
+  expect manifest.encode().starts_with("patents index {dated}\n")
+
+  manifest.begin_merge([1])
+  manifest.withdraw(["b"], [place])
+  manifest.finish_merge(root)
+  expect manifest.encode().starts_with("patents index {undated}\n")
 }

@@ -125,7 +125,7 @@ pub spec fn stays_sound(saved: Manifest) -> Bool {
 // batch's segment has the batch's ids, and a merge's output has those of its sources.
 spec fn files_agree(names: Names) -> Bool {
   lookups_agree(names)
-    and every Manifest.add_batch(after, _, ids, _) returned _ {
+    and every Manifest.add_batch(after, _, ids, _, _) returned _ {
       names.ids_in(after.next_number - 1) == ids
     }
     and every store.load returned loaded {
