@@ -24,6 +24,16 @@ pub fn lines_of(documents: [(Str, Str)]) -> Text {
 
 pub fn add(documents: [(Str, Str)]) -> ignorable Text { ok("add -", lines_of(documents)) }
 
+// Returns a line of a batch. An empty text or date is left out.
+pub fn line(id: Str, text: Str = "", date: Str = "") -> Text {
+  var object = json.object().text("id", id)
+  if not text.is_empty() { object = object.text("text", text) }
+  if not date.is_empty() { object = object.text("date", date) }
+  object.finish() + "\n"
+}
+
+pub fn date_of(id: Str) -> Text { ok("show {id} --date").trim_suffix("\n") }
+
 // Returns a line for each document that has the phrase, with its id and its number of matches.
 pub fn found(phrase: Str) -> Text {
   result = run_command("ix search --count '{phrase}'")

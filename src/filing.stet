@@ -1,7 +1,8 @@
 // Changes which documents the index has.
 import io
-import json
-import ./batch { Batch, Builder, Document }
+import json { Json }
+import ./batch { Batch, Builder, Document, Id }
+import ./date { Date }
 import ./manifest { Manifest, Place }
 import ./names {
   Names, are_live_texts, is_sound, is_text_of, lookups_agree, takes_batch, withdraws,
@@ -10,6 +11,12 @@ import ./segment { Ids }
 import ./store
 import ./tree
 import ./words { Rules }
+
+data Line { id: Id, text: Text, date: Date? }
+Line is Json { null_is_none = false }
+
+// What a batch's lines came to: a segment of their texts, and the last date for each id.
+data Filed { texts: Batch, dates: Map<Text, Date> }
 
 pub data BadLine { number: Int, problem: Text }
 
@@ -37,7 +44,7 @@ pub fn add(index: Path, take input: io.Reader) -> Added {
   }
 }
 
-fn write_batch(staged: Path, rules: Rules, take input: io.Reader) -> Batch {
+fn write_batch(staged: Path, rules: Rules, take input: io.Reader) -> Filed {
   // Writing over a leftover could reach a live segment, if a power cut left that under both names.
   // So the only file that's opened for writing is one that this call has made.
   claim never uses files except [
@@ -51,33 +58,36 @@ fn write_batch(staged: Path, rules: Rules, take input: io.Reader) -> Batch {
 
   io.remove(staged, durable: false)
   var builder = Builder(tree.Writer(io.create_new(staged, replacing: none)), rules), number = 0
+  var dates = Map<Text, Date>()
   input.each_line(line => {
     number += 1
     if line.trim().is_empty() { return }
-    document = json.decode_strict<Document>(line) catch e {
+    Line { id, text, date } = json.decode_strict<Line>(line) catch e {
       fail BadLine { number, problem: "{e}" }
     }
 
-    builder.add(document)
+    if date is some(given) { dates[id] = given }
+    builder.add(Document { id, text })
   })
 
-  builder.finish()
+  Filed { texts: builder.finish(), dates }
 }
 
-fn commit(index: Path, staged: Path, written: Batch, rules: Rules) -> Added {
-  claim if succeeds and not written.ids.is_empty() { store.save returned _ }
+fn commit(index: Path, staged: Path, filed: Filed, rules: Rules) -> Added {
+  claim if succeeds and not filed.texts.ids.is_empty() { store.save returned _ }
 
   // What's saved is the manifest that was loaded, with this batch's texts in place of earlier ones.
   claim before store.save(_, saved) {
     last store.load returned loaded and every names: Names {
       if lookups_agree(names)
           and is_sound(loaded, names)
-          and names.ids_in(loaded.next_number) == written.ids {
-        takes_batch(loaded, saved, names, written.ids)
+          and names.ids_in(loaded.next_number) == filed.texts.ids {
+        takes_batch(loaded, saved, names, filed.texts.ids)
       }
     }
   }
 
+  written = filed.texts
   if written.ids.is_empty() {
     io.remove(staged)
     return Added {}
@@ -86,11 +96,12 @@ fn commit(index: Path, staged: Path, written: Batch, rules: Rules) -> Added {
   store.change(index, (edit latest) => {
     if latest.rules != rules { fail FormatChanged {} }
     ids = sorted_once_each(written.ids)
-    replaced = live_places(index, latest, ids).values()
+    places = live_places(index, latest, ids)
+    dates = written.ids.map(id => filed.dates.get(id) else latest.dates.get(try places.get(id)))
     io.rename(staged, store.segment_path(index, latest.next_number))
-    latest.add_batch(written.root, written.ids, replaced)
+    latest.add_batch(written.root, written.ids, places.values(), dates)
     withdrawn = ids.filter(id => latest.withdrawn.has(id))
-    Added { new: ids.size - replaced.size - withdrawn.size, amended: replaced.size, withdrawn }
+    Added { new: ids.size - places.size - withdrawn.size, amended: places.size, withdrawn }
   })
 }
 

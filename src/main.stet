@@ -5,6 +5,7 @@ import cli
 import io
 import system
 import ./damage { Damaged }
+import ./date { Date }
 import ./filing { BadLine, FormatChanged, UnknownId }
 import ./merging { Abandoned, Allowance, describe, describe_progress }
 import ./names { stays_sound }
@@ -46,10 +47,10 @@ data Options { index: cli.File, command: Command }
 
 type Command =
   | create                        // make an empty index
-  | add(file: cli.FileOrDash)     // add or amend documents, one {"id": …, "text": …} on each line
+  | add(file: cli.FileOrDash)     // add or amend documents, one {"id", "text", "date"} per line
   | withdraw(ids: Ids)            // take documents out for good
   | search(phrase: Text, Search)  // print the passages that have a phrase
-  | show(id: Text)                // print a document's latest text
+  | show(id: Text, Show)          // print a document's latest text
   | merge(Merge)                  // merge segments of similar size, or resume an interrupted merge
   | status                        // list the segments, and any unfinished merge
   | check                         // read every segment, and name those that are damaged
@@ -61,6 +62,10 @@ data Search {
   count: Bool,        // print just each document's number of matches
   limit: Positive?,   // print only the first N documents
   context: Size = 6,  // how many words to print on each side of a match
+}
+
+data Show {
+  date: Bool,  // print its filing date instead
 }
 
 data Merge {
@@ -75,6 +80,7 @@ Search is cli.Cli {
   count as "-c --count", limit as "-n --limit N", context as "--context N"
 }
 
+Show is cli.Cli
 Merge is cli.Cli { steps as "--steps N", step_bytes as "--step-bytes N" }
 
 data NoWords {}
@@ -123,17 +129,27 @@ fn run_search(index: Path, text: Str, options: Search) -> u8 {
   if hits.is_empty() { nothing_found } else { 0 }
 }
 
-fn run_show(index: Path, id: Str) -> u8 {
+fn run_show(index: Path, id: Str, options: Show) -> u8 {
   claim never uses files except [files.read]
 
   snapshot = store.snapshot(index)
-  text = search.text_of(snapshot, id) else {
+  place = search.place_of(snapshot, id) else {
     reason = if snapshot.manifest.withdrawn.has(id) { "was withdrawn" } else { "was never filed" }
     return report(nothing_found, "{id} {reason}")
   }
 
-  io.with_stdout(print => print(text))
+  shown = if options.date {
+    "{date_column(snapshot.manifest.dates.get(place))}\n"
+  } else {
+    search.text_at(snapshot, place)
+  }
+
+  io.with_stdout(print => print(shown))
   0
+}
+
+fn date_column(date: Date?) -> Text {
+  if date is some(day) { "{day}" } else { "undated" }
 }
 
 fn run_merge(index: Path, options: Merge) {
@@ -208,7 +224,7 @@ fn run(index: Path, command: Command) -> u8 {
     :add(file) => run_add(index, file.path())
     :withdraw(ids) => filing.withdraw(index, ids)
     :search(text, options) => return run_search(index, text, options)
-    :show(id) => return run_show(index, id)
+    :show(id, options) => return run_show(index, id, options)
     :merge(options) => run_merge(index, options)
     :status => run_status(index)
     :check => return run_check(index)

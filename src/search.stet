@@ -99,12 +99,14 @@ pub fn text_at(snapshot: Snapshot, place: Place) -> Text {
   texts.read(place.document)
 }
 
-// Returns the latest text of a document, or none if it was never filed or has been withdrawn.
-pub fn text_of(snapshot: Snapshot, id: Str) -> Text? {
+// Finds the latest text of a document, unless it was never filed or has been withdrawn.
+pub fn place_of(snapshot: Snapshot, id: Str) -> Place? {
+  claim if succeeds and result is some(place) { snapshot.manifest.is_live(place) }
+
   for number, listed in snapshot.manifest.segments {
     var known = Ids(snapshot.trees[number])
     if known.find(id) is some(document) and listed.is_live(document) {
-      return text_at(snapshot, Place { segment: number, document })
+      return Place { segment: number, document }
     }
   }
 
