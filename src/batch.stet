@@ -16,7 +16,7 @@ fn is_id(text: Str) -> Bool {
 pub data Document { id: Id, text: Text }
 pub Document is Json
 
-pub type Builder { writer: segment.Writer, inverter: Inverter, ids: List<Text> = [] }
+pub type Builder { writer: segment.Writer, inverter: Inverter, pub readonly ids: List<Text> = [] }
 
 // A durable segment, and the id of each of its documents. An id may be there more than once.
 pub data Batch { root: tree.Root, ids: List<Text> }

@@ -12,11 +12,14 @@ import ./store
 import ./tree
 import ./words { Rules }
 
-data Line { id: Id, text: Text, date: Date? }
+data Line { id: Id, text: Text?, date: Date? }
 Line is Json { null_is_none = false }
 
 // What a batch's lines came to: a segment of their texts, and the last date for each id.
-data Filed { texts: Batch, dates: Map<Text, Date> }
+data Filed { texts: Batch, dates: Map<Text, Date>, date_lines: List<DateLine> }
+
+// A line that has a date but no text, and how many of the batch's texts came before it.
+data DateLine { number: Int, id: Text, texts_before: Size }
 
 pub data BadLine { number: Int, problem: Text }
 
@@ -25,7 +28,7 @@ pub data UnknownId { id: Text }
 // An index with other rules for words was put in this one's place while a batch was being read.
 pub data FormatChanged {}
 
-// How many ids a batch brought in, how many it gave a new text, and those that it was too late for.
+// How many ids a batch brought in, how many it amended, and those that it was too late for.
 pub data Added { new: Size = 0, amended: Size = 0, withdrawn: List<Text> = [] }
 
 // Commits a batch that has a JSON document on each line, or none of it if a line is wrong.
@@ -58,7 +61,7 @@ fn write_batch(staged: Path, rules: Rules, take input: io.Reader) -> Filed {
 
   io.remove(staged, durable: false)
   var builder = Builder(tree.Writer(io.create_new(staged, replacing: none)), rules), number = 0
-  var dates = Map<Text, Date>()
+  var dates = Map<Text, Date>(), date_lines = List<DateLine>()
   input.each_line(line => {
     number += 1
     if line.trim().is_empty() { return }
@@ -67,10 +70,14 @@ fn write_batch(staged: Path, rules: Rules, take input: io.Reader) -> Filed {
     }
 
     if date is some(given) { dates[id] = given }
-    builder.add(Document { id, text })
+    match take text {
+      some(given) => builder.add(Document { id, text: given })
+      none if date is none => fail BadLine { number, problem: `"text": is needed` }
+      none => date_lines.push(DateLine { number, id, texts_before: builder.ids.size })
+    }
   })
 
-  Filed { texts: builder.finish(), dates }
+  Filed { texts: builder.finish(), dates, date_lines }
 }
 
 fn commit(index: Path, staged: Path, filed: Filed, rules: Rules) -> Added {
@@ -90,19 +97,41 @@ fn commit(index: Path, staged: Path, filed: Filed, rules: Rules) -> Added {
   written = filed.texts
   if written.ids.is_empty() {
     io.remove(staged)
-    return Added {}
+    if filed.dates.is_empty() { return Added {} }
   }
 
   store.change(index, (edit latest) => {
     if latest.rules != rules { fail FormatChanged {} }
-    ids = sorted_once_each(written.ids)
+    ids = sorted_once_each(written.ids + filed.dates.keys())
     places = live_places(index, latest, ids)
-    dates = written.ids.map(id => filed.dates.get(id) else latest.dates.get(try places.get(id)))
-    io.rename(staged, store.segment_path(index, latest.next_number))
-    latest.add_batch(written.root, written.ids, places.values(), dates)
+    require_filed(filed, id => places.has(id) or latest.withdrawn.has(id))
+    for id, place in places {
+      if filed.dates.get(id) is some(date) { latest.set_date(place, date) }
+    }
+
+    if not written.ids.is_empty() {
+      replaced = written.ids.filter_map(id => places.get(id))
+      dates = written.ids.map(id => filed.dates.get(id) else latest.dates.get(try places.get(id)))
+      io.rename(staged, store.segment_path(index, latest.next_number))
+      latest.add_batch(written.root, written.ids, replaced, dates)
+    }
+
     withdrawn = ids.filter(id => latest.withdrawn.has(id))
     Added { new: ids.size - places.size - withdrawn.size, amended: places.size, withdrawn }
   })
+}
+
+// Fails at the first line that dates an id which is neither in the index nor on an earlier line.
+fn require_filed(filed: Filed, is_in_index: fn(Str) -> Bool) {
+  var earlier = Set<Text>(), texts_seen: Size = 0
+  for line in filed.date_lines {
+    if is_in_index(line.id) { continue }
+    earlier.extend(filed.texts.ids[texts_seen..line.texts_before])
+    texts_seen = line.texts_before
+    if not earlier.has(line.id) {
+      fail BadLine { number: line.number, problem: "{line.id} was never filed, so it needs a text" }
+    }
+  }
 }
 
 fn sorted_once_each(ids: [Text]) -> List<Text> {

@@ -2,7 +2,7 @@
 // already have would be misread. Either undo the change, or make it a new format, with a new header
 // in manifest.stet. Don't write those in golden/ again.
 import server/scenarios { read_file_bytes, run_command, write_file }
-import ./commands { add, found, lines_of, ok, refusal }
+import ./commands { add, date_of, found, line, lines_of, ok, refusal }
 import ./main
 
 const saved_files = embed "../golden/index-1/"
@@ -83,6 +83,21 @@ test "an old index keeps its rules for symbols, through batches and merges" with
   })
 }
 
+test "an old index takes dates while its merge is paused, and keeps its rules" with scenarios {
+  with_old_index(() => {
+    expect date_of("US1") == "undated"
+    batch = line("US1", date: "2001-01-01") + line("US5", date: "2005-01-01")
+    expect ok("add -", batch) == "0 new, 2 amended\n"
+    _ = ok(each("status", "create", "merge", "merge --all"))
+    add([("KR1", "5㎜ thick")])
+    expect ["US1", "US2", "US5"].map(id => date_of(id)) == ["2001-01-01", "undated", "2005-01-01"]
+    expect found("5 thick") == "KR1\t1\n" and found("5mm") == ""
+    expect read_file_bytes("ix/manifest")?.starts_with("patents index 3\n") == true
+    check_live_documents()
+    check_spellings()
+  })
+}
+
 const format_2_files = embed "../golden/index-2/"
 
 test "an index in format 2 gives the answers that it always did" with scenarios {
@@ -96,5 +111,17 @@ test "an index in format 2 gives the answers that it always did" with scenarios 
       == "KR1\t15\t…5 is «5㎜ thick and 1½» inch wide.\n"
     expect ok("search '金属の板 teflon at 80 °C'") == "JP1\t0\t«⾦属の板, Teflon™ at 80℃»\n"
     expect found("5mm") == "KR1\t1\n" and ok("check") == ""
+  })
+}
+
+test "an index in format 2 takes dates while its merge is paused, and keeps its rules"
+    with scenarios {
+  scenarios.run(main.main, autostart: false, () => {
+    for (name, contents) in format_2_files { write_file("ix/{name}", contents) }
+    expect ok("add -", line("KR1", date: "2001-01-01")) == "0 new, 1 amended\n"
+    expect ok("merge") == "resuming 1, 2 into 3 after the word \"5mm\"\nmerged 1, 2 into 3\n"
+    expect date_of("KR1") == "2001-01-01" and date_of("JP1") == "undated"
+    expect found("5mm") == "KR1\t1\n"
+    expect read_file_bytes("ix/manifest")?.starts_with("patents index 4\n") == true
   })
 }
