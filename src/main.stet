@@ -10,9 +10,10 @@ import ./filing { BadLine, FormatChanged, UnknownId }
 import ./merging { Abandoned, Allowance, describe, describe_progress }
 import ./names { stays_sound }
 import ./passage
+import ./period { Period }
 import ./phrase { Phrase }
 import ./search
-import ./store { FolderProblem }
+import ./store { FolderProblem, Snapshot }
 import ./tree
 import ./words
 
@@ -59,9 +60,13 @@ type Ids = List<Text> where it.size > 0
 type Positive = Int where it >= 1
 
 data Search {
-  count: Bool,        // print just each document's number of matches
-  limit: Positive?,   // print only the first N documents
-  context: Size = 6,  // how many words to print on each side of a match
+  count: Bool,           // print just each document's number of matches
+  limit: Positive?,      // print only the first N documents
+  context: Size = 6,     // how many words to print on each side of a match
+  before: List<Date>,    // leave out documents dated DATE (YYYY-MM-DD) or later
+  since: List<Date>,     // leave out documents dated earlier than DATE
+  prior_to: List<Text>,  // leave out documents dated the same day as ID, or later
+  by_date: Bool,         // print dates, and the oldest documents first, as the last three do too
 }
 
 data Show {
@@ -78,12 +83,16 @@ Options is cli.Cli { index as "INDEX", command as "COMMAND" }
 
 Search is cli.Cli {
   count as "-c --count", limit as "-n --limit N", context as "--context N"
+  before as "--before DATE", since as "--since DATE", prior_to as "--prior-to ID"
 }
 
 Show is cli.Cli
 Merge is cli.Cli { steps as "--steps N", step_bytes as "--step-bytes N" }
 
 data NoWords {}
+
+// The document that `--prior-to` names has no date to go by.
+data NoPriorDate { id: Text, reason: Text }
 
 const nothing_found: u8 = 1
 const trouble: u8 = 2
@@ -111,17 +120,21 @@ fn run_search(index: Path, text: Str, options: Search) -> u8 {
   snapshot = store.snapshot(index)
   rules = snapshot.manifest.rules
   sought = Phrase.of(words.list(text, rules)) else fail NoWords {}
-  hits = search.hits(snapshot, sought)
+  period = period_of(options, snapshot)
+  dates = snapshot.manifest.dates
+  var hits = search.hits(snapshot, sought)
+  if period is some(wanted) { hits = wanted.select(hits, dates) }
   io.with_stdout(
     print => for hit in hits.first_items(options.limit else hits.size) {
+      label = if period is none { hit.id } else { "{hit.id}\t{date_column(dates.get(hit.place))}" }
       if options.count {
-        print("{hit.id}\t{hit.starts.size}\n")
+        print("{label}\t{hit.starts.size}\n")
         continue
       }
 
       document = search.text_at(snapshot, hit.place)
       for found in passage.passages(document, rules, hit.starts, sought.size, options.context) {
-        print("{hit.id}\t{found.offset}\t{found.line}\n")
+        print("{label}\t{found.offset}\t{found.line}\n")
       }
     }
   )
@@ -129,14 +142,29 @@ fn run_search(index: Path, text: Str, options: Search) -> u8 {
   if hits.is_empty() { nothing_found } else { 0 }
 }
 
+// Returns none for a search without dates.
+fn period_of(options: Search, snapshot: Snapshot) -> Period? {
+  before = options.before + options.prior_to.map(id => prior_date(snapshot, id))
+  if before.is_empty() and options.since.is_empty() and not options.by_date { return none }
+  Period { since: options.since, before }
+}
+
+fn prior_date(snapshot: Snapshot, id: Str) -> Date {
+  place = search.place_of(snapshot, id)
+    else fail NoPriorDate { id, reason: why_absent(snapshot, id) }
+  snapshot.manifest.dates.get(place) else fail NoPriorDate { id, reason: "is undated" }
+}
+
+fn why_absent(snapshot: Snapshot, id: Str) -> Text {
+  if snapshot.manifest.withdrawn.has(id) { "was withdrawn" } else { "was never filed" }
+}
+
 fn run_show(index: Path, id: Str, options: Show) -> u8 {
   claim never uses files except [files.read]
 
   snapshot = store.snapshot(index)
-  place = search.place_of(snapshot, id) else {
-    reason = if snapshot.manifest.withdrawn.has(id) { "was withdrawn" } else { "was never filed" }
-    return report(nothing_found, "{id} {reason}")
-  }
+  place = search.place_of(snapshot, id)
+    else return report(nothing_found, "{id} {why_absent(snapshot, id)}")
 
   shown = if options.date {
     "{date_column(snapshot.manifest.dates.get(place))}\n"
@@ -248,6 +276,7 @@ pub fn main() -> u8 {
       BadLine(line) => "line {line.number}: {line.problem}. Nothing was added"
       FormatChanged(_) => "{name} was replaced by an index of another format. Nothing was added"
       UnknownId(unknown) => "{unknown.id} was never filed. Nothing was withdrawn"
+      NoPriorDate(prior) => "--prior-to: {prior.id} {prior.reason}"
       NoWords(_) => "the phrase has no words in it"
     }
 
