@@ -134,12 +134,12 @@ fn require_filed(filed: Filed, is_in_index: fn(Str) -> Bool) {
   }
 }
 
-fn sorted_once_each(ids: [Text]) -> List<Text> {
-  claim result.is_sorted() and every id: Text { result.has(id) == ids.has(id) }
+fn sorted_once_each(take ids: List<Text>) -> List<Text> {
+  claim result.is_sorted() and every id: Text { result.has(id) == (old ids).has(id) }
 
-  var sorted = ids.sorted()
-  sorted.dedup()
-  sorted
+  ids.sort()
+  ids.dedup()
+  ids
 }
 
 // Withdraws all of the documents, or none. An id that was never filed is refused, since it's most

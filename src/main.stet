@@ -121,12 +121,11 @@ fn run_search(index: Path, text: Str, options: Search) -> u8 {
   rules = snapshot.manifest.rules
   sought = Phrase.of(words.list(text, rules)) else fail NoWords {}
   period = period_of(options, snapshot)
-  dates = snapshot.manifest.dates
   var hits = search.hits(snapshot, sought)
-  if period is some(wanted) { hits = wanted.select(hits, dates) }
+  if period is some(wanted) { hits = wanted.select(hits) }
   io.with_stdout(
     print => for hit in hits.first_items(options.limit else hits.size) {
-      label = if period is none { hit.id } else { "{hit.id}\t{date_column(dates.get(hit.place))}" }
+      label = if period is none { hit.id } else { "{hit.id}\t{date_column(hit.date)}" }
       if options.count {
         print("{label}\t{hit.starts.size}\n")
         continue

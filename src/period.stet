@@ -1,6 +1,5 @@
 // Narrows a search to the documents that were filed in a period.
 import ./date { Date }
-import ./date_table { DateTable }
 import ./search { Hit }
 
 // The days that are on or after each of `since`, and earlier than each of `before`.
@@ -14,9 +13,9 @@ fn Period.admits(self, date: Date?) -> Bool {
 
 // Returns the hits that the period admits, oldest first and then the undated ones. Ties keep their
 // order.
-pub fn Period.select(self, take hits: List<Hit>, dates: DateTable) -> List<Hit> {
-  hits.retain(hit => @admits(dates.get(hit.place)))
-  hits.sort_by_int(hit => rank(dates.get(hit.place)))
+pub fn Period.select(self, take hits: List<Hit>) -> List<Hit> {
+  hits.retain(hit => @admits(hit.date))
+  hits.sort_by_int(hit => rank(hit.date))
   hits
 }
 

@@ -1,4 +1,5 @@
 // Finds a phrase in the whole index.
+import ./date { Date }
 import ./manifest { Place }
 import ./names { Names, is_sound }
 import ./phrase { Match, Phrase }
@@ -6,7 +7,7 @@ import ./segment { Fields, Ids }
 import ./store { Snapshot }
 
 // A document that has the phrase, and the positions at which the phrase starts in it.
-pub data Hit { id: Text, place: Place, starts: List<Size> }
+pub data Hit { id: Text, place: Place, date: Date?, starts: List<Size> }
 
 // The hits are in order of id, so that nothing about them depends on which segments they're in.
 pub fn hits(snapshot: Snapshot, sought: Phrase) -> List<Hit> {
@@ -67,7 +68,8 @@ pub fn hits(snapshot: Snapshot, sought: Phrase) -> List<Hit> {
 
       Match { document, starts } = take next
       place = Place { segment: number, document }
-      found.push(Hit { id: ids.read(document), place, starts })
+      date = snapshot.manifest.dates.get(place)
+      found.push(Hit { id: ids.read(document), place, date, starts })
     }
   }
 

@@ -45,7 +45,9 @@ pub fn make_folders(index: Path) {
 // This has to come before anything is written, since another format may use the folder differently.
 pub fn require_index(index: Path) {
   if not io.exists("{index}/manifest") { fail FolderProblem.not_an_index }
-  require_known_format(io.open("{index}/manifest").read_all())
+  var manifest_file = io.reader("{index}/manifest")
+  first_line = manifest_file.read_until('\n') else []
+  require_known_format(first_line)
 }
 
 fn require_known_format(saved: [u8]) {
