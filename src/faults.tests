@@ -5,7 +5,7 @@ import server/scenarios {
   check_all_or_nothing, check_concurrent, power_loss, read_file_bytes, run_command, write_file,
 }
 import ./commands {
-  add, add_four_batches, found, lines_of, merge_as_far_as, ok, segment_files, with_index,
+  add, add_four_batches, found, line, lines_of, merge_as_far_as, ok, segment_files, with_index,
 }
 
 const searches: List<Text> = ["ix search alpha", "ix search beta"]
@@ -139,4 +139,52 @@ test "a search during a merge, a batch and a withdrawal sees one committed state
     expect ids is "US2 US4 US5 US6" | "US2 US5 US6" | "US4 US5 US6 US8" | "US5 US6 US8"
     expect found("beta") == "US5\t1\nUS6\t1\nUS8\t1\n"
   })
+}
+
+const dated_searches: List<Text> = ["ix search alpha --by-date", "ix search beta --by-date"]
+
+// As `with_filings`, with two batches of dates to add. The first has no text.
+fn with_dates_to_add(is_merging: Bool, scene: fn()) {
+  with_filings(is_merging, () => {
+    write_file("dates", line("US2", date: "2002-01-01") + line("US4", date: "2004-01-01"))
+    write_file(
+      "mixed",
+      line("US2", "beta again")
+        + line("US4", date: "1994-01-01")
+        + line("US8", "alpha", "2008-01-01"),
+    )
+    scene()
+  })
+}
+
+test "whatever fails, an index's first dates go in whole or not at all" with scenarios {
+  with_dates_to_add(true, () => check_all_or_nothing("ix add dates", reads: dated_searches))
+}
+
+test "whatever fails, a batch's texts and dates go in together" with scenarios {
+  with_dates_to_add(false, () => {
+    _ = ok("add dates")
+    check_all_or_nothing("ix add mixed", reads: dated_searches)
+  })
+}
+
+test "whatever fails in a merge, no date is changed or lost" with scenarios {
+  with_dates_to_add(true, () => {
+    _ = ok("add dates")
+    before = ok("search beta --by-date")
+    _ = simulate(() => run_command("ix merge"))
+    expect ok("search beta --by-date") == before
+    _ = ok("merge")
+    power_loss()
+    expect ok("search beta --by-date") == before and before.starts_with("US2\t2002-01-01\t")
+  })
+}
+
+test "dates that are added beside another command act as if one ran first" with scenarios {
+  set_time_limit(120s)
+  other = each("merge", "add mixed", "withdraw US2", "search beta --prior-to US4")
+  with_dates_to_add(
+    true,
+    () => check_concurrent("ix add dates", "ix {other}", reads: dated_searches),
+  )
 }

@@ -2,7 +2,7 @@
 import io
 import tasks
 import server/scenarios { CommandResult, read_file_bytes, run_command, write_file }
-import ./commands { add, add_four_batches, found, lines_of, ok, refusal, with_index }
+import ./commands { add, add_four_batches, found, line, lines_of, ok, refusal, with_index }
 
 fn saved_manifest() -> List<u8> {
   read_file_bytes("ix/manifest") else panic("the index has a manifest")
@@ -127,5 +127,44 @@ test "a batch isn't committed to an old index that was restored while it was rea
     }
 
     expect found("thick") == ""
+  })
+}
+
+test "a batch is committed to an index that got its first dates while it was read" with scenarios {
+  with_index(() => {
+    add([("US1", "gear")])
+    undated = saved_manifest()
+    _ = ok("add -", line("US1", date: "2001-01-01"))
+    dated = saved_manifest()
+    write_file("ix/manifest", undated)
+
+    var turn: io.Lock? = io.lock("ix/")
+    _ = tasks.all(
+      () => {
+        _ = tasks.sleep(10s)
+        write_file("ix/manifest", dated)
+        turn = none
+      },
+      () => add([("US1", "cog")]),
+    )
+
+    expect ok("search cog --by-date --count") == "US1\t2001-01-01\t1\n"
+  })
+}
+
+test "damage to a manifest that holds dates is reported, wherever it is" with scenarios {
+  with_index(() => {
+    _ = ok("add -", line("US1", "gear", "2001-01-01") + line("US2", "gear", "2002-01-01"))
+    intact = saved_manifest()
+    var damaged = ["1", "2", "3"].map(number => renumber(intact, number))
+    for at in "patents index 4\n".size..intact.size {
+      damaged.push(intact[..at])
+      damaged.push(concat([intact[..at], [intact[at] ^ 1], intact[at + 1..]]))
+    }
+
+    for contents in damaged {
+      write_file("ix/manifest", contents)
+      expect refusal("ix search gear --by-date") == "ix/manifest is damaged or missing"
+    }
   })
 }

@@ -1,19 +1,35 @@
 // Runs generated histories through the real commands, and compares every search with a plain model
-// that keeps each document's latest words and knows nothing of segments.
-import server/scenarios { run_command }
-import ./commands { lines_of, ok, with_index }
+// that keeps each document's latest words and date, and knows nothing of segments.
+import server/scenarios { CommandResult, run_command }
+import ./commands { line, lines_of, ok, with_index }
 import ./samples { Word, text_of }
 
 type Id = p | q | r | s
 
+// In order of time.
+table Day | written: Str {
+  first   | "0001-01-01"
+  eve     | "2019-12-31"
+  leap    | "2020-02-29"
+  last    | "9999-12-31"
+}
+
+type Line = text(List<Word>) | dated_text(List<Word>, Day) | date(Day)
+
 type Step =
   | add(Id, List<Word>)
   | add_two(Id, List<Word>, Id, List<Word>)
+  | date(Id, Day)
+  | add_lines([(Id, Line); 3])
   | withdraw(Id)
   | merge(all: Bool)
   | merge_a_little(steps: u8)
 
-type Model { texts: Map<Id, List<Word>> = Map(), withdrawn: Set<Id> = Set() }
+type Model {
+  texts: Map<Id, List<Word>> = Map(),
+  dates: Map<Id, Day> = Map(),
+  withdrawn: Set<Id> = Set(),
+}
 
 fn Model.add(edit self, documents: [(Id, List<Word>)]) {
   var lines = ""
@@ -25,10 +41,43 @@ fn Model.add(edit self, documents: [(Id, List<Word>)]) {
   expect run_command("ix add -", input: lines).exit_code == 0
 }
 
+// Takes the lines one at a time, and keeps none of them if one is refused.
+fn Model.add_lines(edit self, lines: [(Id, Line)]) {
+  var next = copy self, input = "", is_refused = false, ids = Set<Id>()
+  for (id, given) in lines {
+    (words, day): (List<Word>?, Day?) = match given {
+      :text(text) => (text, none)
+      :dated_text(text, date) => (text, date)
+      :date(date) => (none, date)
+    }
+
+    // The last word keeps an empty text from being left out of the line.
+    input += line(
+      id.name,
+      if words is some(text) { text_of(text + [:a]) } else { "" },
+      day?.written else "",
+    )
+    if @withdrawn.has(id) { continue }
+    ids.add(id)
+    if words is some(text) { next.texts[id] = text + [:a] }
+    if day is some(date) { next.dates[id] = date }
+    if not next.texts.has(id) { is_refused = true }
+  }
+
+  result = run_command("ix add -", input: input)
+  expect result.exit_code == if is_refused { 2 } else { 0 }
+  if is_refused { return }
+  amended = ids.count(id => @texts.has(id))
+  expect result.stdout == "{ids.size - amended} new, {amended} amended\n"
+  self = next
+}
+
 fn Model.take_step(edit self, step: Step) {
   match step {
     :add(id, words) => @add([(id, words)])
     :add_two(id, words, other, other_words) => @add([(id, words), (other, other_words)])
+    :date(id, day) => @add_lines([(id, :date(day))])
+    :add_lines(lines) => @add_lines(lines)
     :withdraw(id) => {
       if @texts.swap_remove(id) is not none { @withdrawn.add(id) }
       expect run_command("ix withdraw {id.name}").exit_code
@@ -39,18 +88,16 @@ fn Model.take_step(edit self, step: Step) {
   }
 }
 
-// What `search --context 0` has to print.
-fn Model.passages(self, sought: [Word]) -> Text {
+// What `search --context 0` has to print for one document, with `label` at the start of each line.
+fn Model.passages(self, id: Id, label: Str, sought: [Word]) -> Text {
   var output = ""
-  for id in Id.all {
-    words = @texts.get(id) else continue
-    for at in 0..words.size {
-      if not words[at..].starts_with(sought) { continue }
-      offset = words[..at].sum(word => word.name.size + 1)
-      before = if at > 0 { "…" } else { "" }
-      after = if at + sought.size < words.size { "…" } else { "" }
-      output += "{id.name}\t{offset}\t{before}«{text_of(sought)}»{after}\n"
-    }
+  words = @texts.get(id) else return ""
+  for at in 0..words.size {
+    if not words[at..].starts_with(sought) { continue }
+    offset = words[..at].sum(word => word.name.size + 1)
+    before = if at > 0 { "…" } else { "" }
+    after = if at + sought.size < words.size { "…" } else { "" }
+    output += "{label}\t{offset}\t{before}«{text_of(sought)}»{after}\n"
   }
 
   output
@@ -58,12 +105,56 @@ fn Model.passages(self, sought: [Word]) -> Text {
 
 fn Model.check(self, sought: [Word]) {
   result = run_command("ix search --context 0 '{text_of(sought)}'")
-  expect result.stdout == @passages(sought) and result.stderr == ""
+  expect result.stdout == Id.all.map(id => @passages(id, id.name, sought)).join("")
+  expect result.stderr == ""
 }
 
-test "after any history, a search finds what the latest texts have" (
+data Options { before: Day?, since: Day?, prior_to: Id?, limit: u8? }
+
+fn Model.check_dated(self, sought: [Word], options: Options) {
+  var command = "ix search --context 0 '{text_of(sought)}'", days = copy Day.all[..]
+  if options.before is some(end) {
+    command += " --before {end.written}"
+    days.retain(day => Int(day) < Int(end))
+  }
+
+  if options.since is some(start) {
+    command += " --since {start.written}"
+    days.retain(day => Int(day) >= Int(start))
+  }
+
+  if options.prior_to is some(id) {
+    command += " --prior-to {id.name}"
+    if not @texts.has(id) or not @dates.has(id) {
+      expect run_command(command) is CommandResult { exit_code: 2, stdout: "", .. }
+      return
+    }
+
+    days.retain(day => Int(day) < Int(@dates[id]))
+  }
+
+  if command.ends_with("'") { command += " --by-date" }
+  var listed = List<Text>()
+  for day in days.map(day => some(day)) + [none] {
+    for id in Id.all.filter(id => @dates.get(id) == day) {
+      listed.push(@passages(id, "{id.name}\t{day?.written else "undated"}", sought))
+    }
+  }
+
+  listed.retain(lines => not lines.is_empty())
+  if options.limit is some(limit) {
+    command += " --limit {1 + limit % 3}"
+    listed.truncate(1 + limit % 3)
+  }
+
+  expect run_command(command)
+    == CommandResult { stdout: listed.join(""), exit_code: Int(listed.is_empty()) }
+}
+
+test "after any history, a search finds what the latest texts and dates have" (
   steps: List<Step>,
   sought: [Word; 2],
+  options: Options,
 ) with scenarios {
   set_time_limit(120s)
   with_index(() => {
@@ -72,6 +163,8 @@ test "after any history, a search finds what the latest texts have" (
       model.take_step(step)
       model.check(sought)
       model.check(sought[..1])
+      model.check_dated([:a], Options { before: none, since: none, prior_to: none, limit: none })
+      model.check_dated(sought[..1], options)
     }
 
     for word in Word.all { model.check([word]) }
@@ -85,6 +178,8 @@ test "after any history, a search finds what the latest texts have" (
 
     for id in Id.all {
       expect run_command("ix show {id.name}").stdout == text_of(model.texts.get(id) else [])
+      expect run_command("ix show {id.name} --date").stdout
+        == if model.texts.has(id) { "{model.dates.get(id)?.written else "undated"}\n" } else { "" }
     }
   })
 }
