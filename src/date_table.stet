@@ -16,6 +16,10 @@ pub fn DateTable.get(self, place: Place) -> Date? {
 }
 
 pub fn DateTable.set(edit self, place: Place, date: Date) {
+  claim every other: Place {
+    @get(other) == if other == place { date } else { (old self).get(other) }
+  }
+
   edit digits = @by_segment.get_or_insert(place.segment, [])
   digits.grow_to(place.document + 1, 0)
   digits[place.document] = date.digits
@@ -23,6 +27,12 @@ pub fn DateTable.set(edit self, place: Place, date: Date) {
 
 // Replaces all of a segment's dates.
 pub fn DateTable.set_segment(edit self, segment: Size, dates: [Date?]) {
+  claim every place: Place {
+    if place.segment != segment { @get(place) == (old self).get(place) }
+  }
+
+  claim every document, date in dates { @get(Place { segment, document }) == date }
+
   if dates.all(date => date is none) {
     _ = @by_segment.swap_remove(segment)
   } else {

@@ -5,7 +5,7 @@ import ./batch { Batch, Builder, Document, Id }
 import ./date { Date }
 import ./manifest { Manifest, Place }
 import ./names {
-  Names, are_live_texts, is_sound, is_text_of, lookups_agree, takes_batch, withdraws,
+  Names, are_live_texts, is_sound, is_text_of, lookups_agree, takes_batch, takes_dates, withdraws,
 }
 import ./segment { Ids }
 import ./store
@@ -81,15 +81,19 @@ fn write_batch(staged: Path, rules: Rules, take input: io.Reader) -> Filed {
 }
 
 fn commit(index: Path, staged: Path, filed: Filed, rules: Rules) -> Added {
-  claim if succeeds and not filed.texts.ids.is_empty() { store.save returned _ }
+  claim if succeeds and not (filed.texts.ids.is_empty() and filed.dates.is_empty()) {
+    store.save returned _
+  }
 
-  // What's saved is the manifest that was loaded, with this batch's texts in place of earlier ones.
+  // What's saved is the manifest that was loaded, with this batch's texts in place of earlier ones,
+  // and its dates too. So an id that it only dates keeps its text, and no dead text comes back.
   claim before store.save(_, saved) {
     last store.load returned loaded and every names: Names {
       if lookups_agree(names)
           and is_sound(loaded, names)
           and names.ids_in(loaded.next_number) == filed.texts.ids {
         takes_batch(loaded, saved, names, filed.texts.ids)
+          and takes_dates(loaded, saved, names, filed.dates)
       }
     }
   }
@@ -105,10 +109,7 @@ fn commit(index: Path, staged: Path, filed: Filed, rules: Rules) -> Added {
     ids = sorted_once_each(written.ids + filed.dates.keys())
     places = live_places(index, latest, ids)
     require_filed(filed, id => places.has(id) or latest.withdrawn.has(id))
-    for id, place in places {
-      if filed.dates.get(id) is some(date) { latest.set_date(place, date) }
-    }
-
+    latest.set_dates(places, filed.dates)
     if not written.ids.is_empty() {
       replaced = written.ids.filter_map(id => places.get(id))
       dates = written.ids.map(id => filed.dates.get(id) else latest.dates.get(try places.get(id)))
@@ -154,6 +155,10 @@ pub fn withdraw(index: Path, ids: [Text]) {
     }
   }
 
+  claim before store.save(_, saved) {
+    last store.load returned loaded and identical(saved.dates, loaded.dates)
+  }
+
   store.change(index, (edit latest) => {
     places = live_places(index, latest, ids.sorted())
     for id in ids {
@@ -168,7 +173,11 @@ pub fn withdraw(index: Path, ids: [Text]) {
 fn live_places(index: Path, latest: Manifest, ids: [Text]) -> Map<Text, Place> {
   claim every names: Names {
     if succeeds and ids.is_sorted() and lookups_agree(names) and is_sound(latest, names) {
-      are_live_texts(result.values(), ids, latest, names)
+      are_live_texts(result.values(), ids, latest, names) and every id: Text {
+        every place: Place {
+          (result.get(id) == place) == (ids.has(id) and is_text_of(latest, names, id, place))
+        }
+      }
     }
   }
 

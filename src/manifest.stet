@@ -6,7 +6,9 @@ import crc
 import ./date { Date }
 import ./date_table { DateTable }
 import ./document_set { DocumentSet }
-import ./names { Names, are_live_texts, copies_ids, is_sound, keeps_ids, takes_batch, withdraws }
+import ./names {
+  Names, are_live_texts, copies_ids, is_sound, keeps_dates, keeps_ids, takes_batch, withdraws,
+}
 import ./tree
 import ./words { Rules }
 
@@ -165,6 +167,16 @@ pub fn Manifest.add_batch(
     }
   }
 
+  // The batch's live texts have these dates, and no other text's has changed.
+  claim every document, date in dates {
+    place = Place { segment: old @next_number, document }
+    if @is_live(place) { @dates.get(place) == date }
+  }
+
+  claim every place: Place {
+    if place.segment != old @next_number { @dates.get(place) == (old @dates).get(place) }
+  }
+
   @retire(replaced)
   dead = dead_on_arrival(ids, @withdrawn)
   @dates.set_segment(@next_number, without_dead(dates, dead))
@@ -174,10 +186,48 @@ pub fn Manifest.add_batch(
 
 // A date that can never be read shouldn't keep earlier builds from opening the index.
 fn without_dead(dates: [Date?], dead: DocumentSet) -> List<Date?> {
+  claim result.size == dates.size
+  claim every document, date in dates { dead.has(document) or result[document] == date }
+
   List.filled_by(dates.size, document => if dead.has(document) { none } else { dates[document] })
 }
 
-pub fn Manifest.set_date(edit self, place: Place, date: Date) { @dates.set(place, date) }
+// Gives each id's text in `places` the date that `dates` has for that id, if it has one.
+pub fn Manifest.set_dates(edit self, places: Map<Text, Place>, dates: Map<Text, Date>) {
+  claim identical(self, Manifest { ..old self, dates: @dates })
+  claim every names: Names {
+    if every id, place in places { names.id_at(place) == id } {
+      every place: Place {
+        @dates.get(place)
+          == if names.id_at(place) is some(id) and places.get(id) == place and dates.has(id) {
+            dates.get(id)
+          } else {
+            (old @dates).get(place)
+          }
+      }
+    }
+  }
+
+  for id, place in places {
+    invariant every names: Names {
+      if every known, at in places { names.id_at(at) == known } {
+        every other: Place {
+          @dates.get(other)
+            == if names.id_at(other) is some(done)
+                and places.get(done) == other
+                and dates.has(done)
+                and not _rest.has(done) {
+                  dates.get(done)
+                } else {
+                  (old @dates).get(other)
+                }
+        }
+      }
+    }
+
+    if dates.get(id) is some(date) { @dates.set(place, date) }
+  }
+}
 
 fn dead_on_arrival(ids: [Text], withdrawn: Set<Text>) -> DocumentSet {
   claim every document in 0..ids.size {
@@ -315,13 +365,36 @@ pub fn Manifest.finish_merge(edit self, root: tree.Root) {
   // No id gains or loses a text.
   claim keeps_ids(old self, self)
 
+  // Each live copy has the date that its original has by now, and no other text's has changed.
+  claim if old @merge is some(merge) {
+    every document, source in sources_of(merge.inputs) {
+      if (old self).is_live(source) {
+        @dates.get(Place { segment: merge.output, document }) == (old @dates).get(source)
+      }
+    }
+      and every place: Place {
+        if @is_live(place) and place.segment != merge.output {
+          @dates.get(place) == (old @dates).get(place)
+        }
+      }
+  }
+
+  claim keeps_dates(old self, self)
+
   merge = @merge.take() else panic("only the run that holds the merge lock ends a merge")
   sources = sources_of(merge.inputs)
   dead = died_since(@segments, sources)
 
   // These are the dates as they are now, since they may have changed during the merge.
   dates = without_dead(sources.map(source => @dates.get(source)), dead)
-  for number, _ in merge.inputs { @dates.set_segment(number, []) }
+  for number, _ in merge.inputs {
+    invariant every place: Place {
+      merge.inputs.has(place.segment) or @dates.get(place) == (old @dates).get(place)
+    }
+
+    @dates.set_segment(number, [])
+  }
+
   @dates.set_segment(merge.output, dates)
 
   @segments.retain((number, _) => not merge.inputs.has(number))

@@ -69,13 +69,17 @@ test "a manifest keeps its rules and dates, and no damage to its first line give
 
 fn in_year(year: Int) -> Date { Date.read("{year}-01-01") else panic("it has four digits") }
 
+fn Manifest.date_text(edit self, place: Place, date: Date) {
+  @set_dates(Map.of_pairs([("id", place)]), Map.of_pairs([("id", date)]))
+}
+
 test "a merge gives each copy the date that its original has at the switch" {
   var manifest = Manifest()
   manifest.add_batch(root, ["a", "b", "c"], [], [in_year(2001), in_year(2002), none])
   manifest.add_batch(root, ["d", "a"], [Place { segment: 1, document: 0 }], [none, in_year(2003)])
   manifest.begin_merge([1, 2])
-  manifest.set_date(Place { segment: 1, document: 1 }, in_year(2004))
-  manifest.set_date(Place { segment: 2, document: 0 }, in_year(2005))
+  manifest.date_text(Place { segment: 1, document: 1 }, in_year(2004))
+  manifest.date_text(Place { segment: 2, document: 0 }, in_year(2005))
   manifest.finish_merge(root)
   expect List.filled_by(4, document => manifest.dates.get(Place { segment: 3, document }))
     == [in_year(2004), none, in_year(2005), in_year(2003)]
@@ -89,7 +93,7 @@ test "a manifest has one of the formats with dates just while it holds some" {
   expect manifest.encode().starts_with("patents index {undated}\n")
 
   place = Place { segment: 1, document: 1 }
-  manifest.set_date(place, in_year(2002))
+  manifest.date_text(place, in_year(2002))
   expect manifest.encode().starts_with("patents index {dated}\n")
 
   manifest.begin_merge([1])

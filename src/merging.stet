@@ -4,7 +4,7 @@ import io
 import ./copier { Copier }
 import ./damage { Damaged }
 import ./manifest { Manifest, Merge, Progress }
-import ./names { keeps_ids }
+import ./names { keeps_dates, keeps_ids }
 import ./policy { Goal }
 import ./segment
 import ./store
@@ -22,6 +22,11 @@ pub type Event = resumed(Merge) | paused(Merge) | finished(Merge)
 pub fn run(index: Path, goal: Goal, edit allowance: Allowance, tell: fn(Event)) {
   // No step of a merge gives an id a text, or takes one away.
   claim before store.save(_, saved) { last store.load returned loaded and keeps_ids(loaded, saved) }
+
+  // Nor does it change a date, or lose one.
+  claim before store.save(_, saved) {
+    last store.load returned loaded and keeps_dates(loaded, saved)
+  }
 
   _turn = io.lock("{index}/segments/")
   if store.load(index).merge is some(merge) { tell(:resumed(merge)) }

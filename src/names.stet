@@ -4,6 +4,7 @@
 // a proof can't see. So a claim about ids is made for every `Names` that agrees with the files. One
 // `Names` does for an index's whole life, since a listed segment never changes and its number is
 // never used again.
+import ./date { Date }
 import ./filing
 import ./manifest { Manifest, Merge, Place, Segment, comes_again, is_live_in, sources_of }
 import ./store
@@ -82,6 +83,48 @@ pub spec fn keeps_ids(before: Manifest, after: Manifest) -> Bool {
     if (if before.merge is some(merge) { copies_ids(merge, names) }) {
       every id: Text {
         has_live_text(after, names, id) == has_live_text(before, names, id)
+      }
+    }
+  }
+}
+
+// Each live text has the date that its id had before, if any merge has copied the right ids.
+pub spec fn keeps_dates(before: Manifest, after: Manifest) -> Bool {
+  every names: Names {
+    if (if before.merge is some(merge) { copies_ids(merge, names) }) {
+      every place: Place {
+        if after.is_live(place) {
+          any earlier: Place {
+            before.is_live(earlier)
+              and names.id_at(earlier) == names.id_at(place)
+              and before.dates.get(earlier) == after.dates.get(place)
+          }
+        }
+      }
+    }
+  }
+}
+
+// Each live text has the date that `given` has for its id. If that has none, it has the date that
+// its id had before, and a new id is undated.
+pub spec fn takes_dates(
+  before: Manifest,
+  after: Manifest,
+  names: Names,
+  given: Map<Text, Date>,
+) -> Bool {
+  every place: Place {
+    if after.is_live(place) and names.id_at(place) is some(id) {
+      if given.has(id) {
+        after.dates.get(place) == given.get(id)
+      } else if has_live_text(before, names, id) {
+        every earlier: Place {
+          if is_text_of(before, names, id, earlier) {
+            after.dates.get(place) == before.dates.get(earlier)
+          }
+        }
+      } else {
+        after.dates.get(place) is none
       }
     }
   }

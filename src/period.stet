@@ -14,9 +14,29 @@ fn Period.admits(self, date: Date?) -> Bool {
 // Returns the hits that the period admits, oldest first and then the undated ones. Ties keep their
 // order.
 pub fn Period.select(self, take hits: List<Hit>) -> List<Hit> {
+  // It leaves out just the hits whose dates rule them out, and doubles none.
+  claim is_permutation(result, (old hits).filter(hit => not is_ruled_out(hit, self)))
+
+  // What might be prior art is never hidden.
+  claim every hit in old hits {
+    if hit.date is none { result.has(hit) }
+  }
+
+  // So a limit can't cut off an older filing and keep a later one.
+  claim every i, hit in result {
+    every j in 0..i {
+      if hit.date is some(day) { result[j].date is some(other) and other <= day }
+    }
+  }
+
   hits.retain(hit => @admits(hit.date))
   hits.sort_by_int(hit => rank(hit.date))
   hits
+}
+
+spec fn is_ruled_out(hit: Hit, period: Period) -> Bool {
+  hit.date is some(day)
+    and (any first in period.since { day < first } or any end in period.before { end <= day })
 }
 
 fn rank(date: Date?) -> Int {

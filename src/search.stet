@@ -18,6 +18,11 @@ pub fn hits(snapshot: Snapshot, sought: Phrase) -> List<Hit> {
 
   claim if succeeds { has_no_repeats(result) }
 
+  // Each has its current date.
+  claim if succeeds {
+    every hit in result { hit.date == snapshot.manifest.dates.get(hit.place) }
+  }
+
   // So if the ids that it reads are right, none is a withdrawn one, and none is listed twice.
   claim every names: Names {
     if succeeds
