@@ -125,3 +125,22 @@ test "an index in format 2 takes dates while its merge is paused, and keeps its 
     expect read_file_bytes("ix/manifest")?.starts_with("patents index 4\n") == true
   })
 }
+
+const format_3_files = embed "../golden/index-3/"
+const format_4_files = embed "../golden/index-4/"
+
+test "an index in format 3 or 4 gives the answers that it always did" with scenarios {
+  scenarios.run(main.main, autostart: false, () => {
+    has_old_rules = each(true, false)
+    files = if has_old_rules { format_3_files[..] } else { format_4_files[..] }
+    for (name, contents) in files { write_file("ix/{name}", contents) }
+    if each(true, false) {
+      expect ok("merge").ends_with("word \"gear\"\nmerged 1, 2 into 3\n")
+    }
+
+    expect ok("search gear --by-date --count").lines()
+      == ["US4\t0001-01-01\t1", "US1\t2019-05-01\t1", "US3\t9999-12-31\t1", "US2\tundated\t1"]
+    expect found(if has_old_rules { "5 gear" } else { "5mm gear" }) == "US1\t1\n"
+    expect ok("check") == ""
+  })
+}
