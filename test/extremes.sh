@@ -1,6 +1,6 @@
 #!/bin/sh
-# Runs the built program on a great many documents, a very long document, a very long word
-# and a very long run of symbols.
+# Runs the built program on a great many documents and dates, a very long document, a very long
+# word and a very long run of symbols.
 set -eu
 
 expect_equal() {
@@ -12,6 +12,8 @@ repeat() { yes "$1" | head -n "$2" | tr -d '\n'; }
 count() { "$PROGRAM" ix search --count "$1" | tr '\t' ' '; }
 
 check_searches() {
+  expect_equal "$("$PROGRAM" ix search gear -c --prior-to T1100 | wc -l)" 49999
+  expect_equal "$("$PROGRAM" ix search gear -c --since 1999-01-01 -n 1 | tr '\t' ' ')" 'T100999 1999-01-01 1'
   expect_equal "$(count 'gear number' | wc -l)" 499999
   expect_equal "$(count 'number 77')" 'T77 1'
   expect_equal "$(count 'of the heat')" 'long 1999999'
@@ -28,6 +30,8 @@ seq 500000 | sed 's/.*/{"id": "T&", "text": "gear number &"}/' | "$PROGRAM" ix a
   printf '{"id": "gene", "text": "dna '; repeat acgt 20000; printf ' '; repeat a 9000000; echo '"}'
   printf '{"id": "symbols", "text": "'; repeat '5㎜½⾦' 500000; echo ' last"}'
 } | "$PROGRAM" ix add -
+seq 500000 | awk '{ printf "{\"id\": \"T%d\", \"date\": \"%d-01-01\"}\n", $1, 1000 + $1 % 1000 }' > dates
+expect_equal "$("$PROGRAM" ix add dates)" '0 new, 500000 amended'
 "$PROGRAM" ix withdraw T5
 check_searches
 

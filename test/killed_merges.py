@@ -1,6 +1,6 @@
 #!/usr/bin/env python3
-"""Kills real merges of about 60 MB of filings, amends and withdraws documents in between, and
-compares searches, during the merges and after them, with a plain scan of the latest texts."""
+"""Kills real merges of about 60 MB of filings, amends, dates and withdraws documents in between,
+and compares searches, during the merges and after them, with a plain scan of the latest texts."""
 import itertools, json, os, random, subprocess, time
 
 PROGRAM = os.environ["PROGRAM"]
@@ -10,6 +10,7 @@ vocabulary = [f"w{rank}" for rank in range(100_000)]
 weights = list(itertools.accumulate(1 / (rank + 1) for rank in range(len(vocabulary))))
 # For each live id, the offsets at which each phrase occurs in its latest text.
 offsets = {}
+dates = {}
 
 
 def run(*arguments, input=None):
@@ -32,6 +33,18 @@ def add(ids):
         offsets[id] = {phrase: scan(text, phrase) for phrase in PHRASES}
         lines.append(json.dumps({"id": id, "text": text}))
     run("add", "-", input="\n".join(lines))
+
+
+def date(ids):
+    dates.update((id, f"{rng.randint(1990, 2020)}-06-01") for id in ids)
+    run("add", "-", input="\n".join(json.dumps({"id": id, "date": dates[id]}) for id in ids))
+
+
+def check_dates():
+    listed = sorted((dates.get(id, "undated"), id) for id in offsets if offsets[id]["w0 w1"])
+    expected = [[id, day] for day, id in listed if day == "undated" or day < "2010-06-01"]
+    printed = run("search", "w0 w1", "--count", "--before", "2010-06-01")
+    assert [line.split("\t")[:2] for line in printed.splitlines()] == expected
 
 
 def check_search(phrase):
@@ -68,7 +81,9 @@ for _ in range(10):
     add([amended])
     run("withdraw", withdrawn)
     del offsets[withdrawn]
+    date(rng.sample(sorted(offsets), 300))
     check_search(rng.choice(PHRASES))
+    check_dates()
 
 word = saved_word()
 with subprocess.Popen([PROGRAM, "ix", *MERGE], stdout=subprocess.PIPE, text=True) as merge:
@@ -80,6 +95,7 @@ assert word is None or first_line.endswith(f'after the word "{word}"\n'), first_
 
 for phrase in PHRASES:
     check_search(phrase)
+check_dates()
 run("check")
 assert len(os.listdir("ix/segments")) == 1
 assert run("status").startswith(f"{len(offsets):,} documents")
