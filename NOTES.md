@@ -22,7 +22,8 @@ None.
     is never ruled out.
 12. A document's date is the last one committed for it. No amendment without a date, merge or crash
     changes it or loses it.
-13. Changing only a date never changes a document's text, or brings back a replaced or withdrawn one.
+13. Changing only a date never changes a document's text, or brings back a replaced or withdrawn
+    one.
 14. An earlier program refuses an index that holds dates.
 
 ## Other rules

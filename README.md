@@ -1,13 +1,14 @@
 # patents
 
 Exact phrase search over patent filings, for Linux. Each batch of new or amended texts becomes a
-segment, a file that never changes. A manifest lists the segments and notes which of their documents
-have been replaced or withdrawn. Merges join segments of similar size, in steps that survive a kill
-or a power cut. Searches, batches and withdrawals all carry on during a merge.
+segment, a file that never changes. A manifest lists the segments and notes their documents' dates,
+and which have been replaced or withdrawn. Merges join segments of similar size, in steps that
+survive a kill or a power cut. Searches, batches and withdrawals all carry on during a merge.
 
 ## Using it
 Build it with `stet build -o patents`. A batch is a file, or `-` for standard input, with a JSON
-object on each line that has just an `id` and a `text`. A known id amends that document.
+object on each line that has an `id`, and a `text`, a `date` or both. A known id amends that
+document.
 
     $ ./patents ix create
     $ echo '{"id": "US1", "text": "A finned heat sink cools the lamp."}' | ./patents ix add -
@@ -31,8 +32,8 @@ object on each line that has just an `id` and a `text`. A known id amends that d
 | `create` | Makes an empty index in a new or empty folder |
 | `add FILE` | Commits a batch, whole or not at all |
 | `withdraw ID...` | Takes documents out for good |
-| `search PHRASE` | Prints each match's id, byte offset and passage, in order of id. `--count` prints a line for each document, `--limit N` stops after N documents, and `--context N` sets the words on each side |
-| `show ID` | Prints a document's latest text |
+| `search PHRASE` | Prints each match's id, byte offset and passage, in order of id. `--count` prints a line for each document, `--limit N` stops after N documents, and `--context N` sets the words on each side. The options for [dates](#dates) are below |
+| `show ID` | Prints a document's latest text. `--date` prints its date, or `undated`, instead |
 | `merge` | Resumes an interrupted merge, and merges segments of similar size. Run it after each day's batches. `--all` leaves one segment, `--steps N` pauses early, and `--step-bytes N` sets how often it saves (32 MiB). It's safe to kill |
 | `status` | Lists the segments, and any unfinished merge |
 | `check` | Reads every segment against its checksums, and names each that's damaged or missing |
@@ -46,6 +47,37 @@ committed even so.
 On four cores, a batch of 8,000 generated filings (300 MB) takes 3 s and 370 MB of memory. Merging
 four of those takes 6 s and a few MB. Counting a phrase's matches in them takes 0.06 s, or 0.3 s for
 the two commonest words. The index is about 1.4 times the size of its texts.
+
+## Dates
+A line's `date` sets or corrects the document's filing date. It has to be a real day in the years
+0001 to 9999, written YYYY-MM-DD, or the batch is refused. An amendment with no date keeps the
+document's date. A line with no text changes only the date, which is how to date filings that are
+already indexed. Its id has to be in the index, or on an earlier line.
+
+    $ echo '{"id": "US1", "date": "2019-05-01"}' | ./patents ix add -
+    0 new, 1 amended
+    $ echo '{"id": "US3", "text": "An old heat sink."}' | ./patents ix add -
+    1 new, 0 amended
+    $ ./patents ix search 'heat sink' --before 2020-01-01 --count
+    US1	2019-05-01	1
+    US3	undated	1
+
+| Option of `search` | Keeps documents that are dated |
+|-|-|
+| `--before DATE` | earlier than DATE |
+| `--since DATE` | DATE or later |
+| `--prior-to ID` | earlier than the document ID. It's an error if that's undated, withdrawn or was never filed |
+| `--by-date` | at any time |
+
+All that are given apply. **An undated document might be prior art, so it's never ruled out.** With
+any of these options, documents come oldest first, then the undated ones, and ties go by id. Each
+line has the date after the id, and `--limit` takes the first documents of that list.
+
+Any index takes dates as it is, even during a merge. From its first date on, earlier programs refuse
+it, so update every copy of the program first.
+
+Dates are in the manifest, at 4 bytes for each document. For each million, that adds 5 ms to a
+search and 15 ms to a change. Ordering by date adds 0.3 s for each million documents that match.
 
 ## Symbols
 A new index reads each character of a text or a phrase as its Unicode compatibility form (NFKC). So
@@ -61,15 +93,16 @@ trademark signs 🅪, 🅫 and 🅬 are spelled out, so "Teflon🅪" is "teflonm
 
 | First line | Rules |
 |-|-|
-| `patents index 2` | The ones above |
-| `patents index 1` | The old ones, by which ℃, ㎜ and ⾦ are punctuation. Later batches and merges keep them |
+| `patents index 2`, or `4` if it holds dates | The ones above |
+| `patents index 1`, or `3` if it holds dates | The old ones, by which ℃, ㎜ and ⾦ are punctuation. Later batches and merges keep them |
 | Another number | Unknown to this program, which says so and changes nothing. Use a newer one |
 
 ### Moving an old index to the new rules
 Build a new index from the batches, and **repeat the withdrawals before anyone searches it**. Stop
-adding, withdrawing and merging first. This script takes every batch that was committed, in the
-order that they were, since the last text wins. It learns the withdrawn ids by adding the batches to
-a scratch copy of the old index, which names each one that it leaves out.
+adding, withdrawing and merging first. This script takes every batch that was committed, **including
+those that only gave dates**, in the order that they were, since the last text and the last date
+win. It learns the withdrawn ids by adding the batches to a scratch copy of the old index, which
+names each one that it leaves out.
 
 ```sh
 set -e
@@ -90,9 +123,11 @@ mv move/new ix
 ```
 
 It replaces ix only if both have the same numbers of live and withdrawn documents. That can't notice
-a missing batch that only amended. Remove move/ afterwards, and take a new backup. If the batches
-are gone, make one with each id that was ever filed, and the text that `show` prints for it, which
-is empty for a withdrawn one.
+a missing batch that only amended texts or dates. Remove move/ afterwards, and take a new backup.
+
+If any of the batches are gone, give the script one batch in place of them all. It needs a line for
+each id that was ever filed, with the text that `show ID` prints and the date that `show ID --date`
+prints. Leave the date out if that's `undated`. A withdrawn id gets an empty text and no date.
 
 ## Backups
 Damage is reported but not repaired, so keep a backup. `flock ix cp -a ix backup` takes one while
@@ -103,7 +138,7 @@ rebuilt from the batches has none of them, and a backup lacks the later ones, un
 
 ## What's proved
 A text is *live* until it's replaced or withdrawn. A proof can't see inside a segment's file, so the
-first three points hold if the files have the ids that they should: a batch's segment has the
+first four points hold if the files have the ids that they should: a batch's segment has the
 batch's ids, a merge's output has its sources' ids, and looking an id up in a segment finds the last
 document that has it. Those three things are only tested, and so is that a saved manifest reads
 back. src/names.stet has the exact words.
@@ -114,6 +149,11 @@ back. src/names.stet has the exact words.
   withdrawn. In the one that a withdrawal saves, its ids are withdrawn and have no live text.
   Neither changes any other id's text. Reading the batch's lines is only tested.
 - No step of a merge gives an id a live text or takes one away.
+- In the manifest that a batch saves, each live text has the date that the batch gives its id. If
+  the batch gives none, it has the date that the id had, and a new id is undated. An id that the
+  batch only dates keeps its live text. No withdrawal and no step of a merge changes or loses a live
+  text's date. Reading a date, taking a batch's last one for each id, and refusing one for an
+  unknown id are only tested.
 - No change to a manifest brings a replaced or withdrawn text back to life, forgets a withdrawal, or
   uses a segment's number again.
 - A merge plans one copy of each text that was live when it began. At the switch, a copy is live
@@ -123,6 +163,10 @@ back. src/names.stet has the exact words.
   reads their ids correctly, it lists no withdrawn id, and no id twice. `search` and `show` ask only
   for live texts. That a search misses no document, that `show` picks the id that was asked for,
   and what they print are only tested.
+- Each document that a search finds carries the date that this manifest has for its text. Given the
+  dates to search between, just the documents that they rule out are dropped, and never an undated
+  one. The rest come oldest first, and then the undated. Getting those dates from the options, that
+  ties go by id, and that `--limit` comes afterwards are only tested.
 - A search looks for all of the phrase's words. It tries a document with a list of positions for
   each different word, all read from that one document. Given those lists, in rising order, the
   matches that it returns are exactly the places where the words are consecutive. Splitting text
@@ -141,8 +185,9 @@ back. src/names.stet has the exact words.
 Each proof is about one run. That runs take turns, and what a crash leaves, are only tested.
 
 ## What's tested
-- Generated histories of batches, withdrawals and paused merges give the same passages as a plain
-  model. A merge writes, byte for byte, the file that one batch of the live documents would.
+- Generated histories of batches, dates, withdrawals and paused merges give the same passages as a
+  plain model, with the date options and without. A merge writes, byte for byte, the file that one
+  batch of the live documents would.
 - Phrases of up to 300 words are told from their near misses, and phrases are found in each script
   that has no spaces.
 - Every character that has a compatibility form, and generated mixes of symbols, find what their
@@ -150,8 +195,9 @@ Each proof is about one run. That runs take turns, and what a crash leaves, are 
   plain model.
 - golden/ has an index of each format that an earlier build wrote, with a paused merge. Each has to
   give the same answers and finish that merge, and the old one has to keep its rules through batches
-  and amendments. Checksums also pin how every Unicode character is split and spelled in each
-  format, so a toolchain whose Unicode tables change that fails the tests.
+  and amendments. Those of formats 1 and 2 have to take dates. Checksums also pin how every Unicode
+  character is split and spelled by both rules, so a toolchain whose Unicode tables change that
+  fails the tests.
 - No command changes an index of an unknown format. A manifest with any one byte of its first line
   changed is refused.
 - On a simulated disk, `create`, `add`, `withdraw` and `merge` are killed, lose power or meet a
@@ -160,7 +206,7 @@ Each proof is about one run. That runs take turns, and what a crash leaves, are 
 - Generated commands on an index and on a hard-linked backup of it never change each other's files.
   None changes an index whose manifest lists a segment that has gone.
 - The scripts in test/ kill real merges, and try very many documents, very long ones, and more
-  segments than can be open at once. One runs the script above for moving an old index.
+  segments than can be open at once. One moves an old index and its dates in both of the ways above.
 
 ## What's checked as it runs
 Checksums on the manifest, and on every block of a segment, are checked at each read.

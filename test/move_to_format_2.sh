@@ -7,25 +7,34 @@ expect_equal() {
 }
 
 document() { printf '{"id": "%s", "text": "%s"}\n' "$1" "$2"; }
+dated() { printf '{"id": "%s", "date": "%s"}\n' "$1" "$2"; }
 count() { ./patents ix search --count "$1" | tr '\t' ' '; }
 
 sed -n '/^```sh$/,/^```$/p' "$(dirname "$0")/../README.md" | grep -v '^```' > move.sh
 ln -s "$PROGRAM" patents
 
 # This is what `create` wrote before there was a format 2.
-mkdir ix
-printf 'patents index 1\n\270~\370+\204\226a\356\201_\351Q\377``\001\340' > ix/manifest
+make_old_index() {
+  mkdir ix
+  printf 'patents index 1\n\270~\370+\204\226a\356\201_\351Q\377``\001\340' > ix/manifest
+}
+
+make_old_index
 
 {
   document KR1 'first 5㎜ thick'
   document KR2 'gone 5㎜ thick'
   document '-KR 3, \"a\\b\" 特 ' 'gone 5㎜ thick'
 } > monday
+{ dated KR1 2001-01-01; dated KR2 2002-02-02; document KR5 'plain'; } >> monday
 document KR1 'second 5㎜ thick' > tuesday
 document KR4 'gone 5㎜ thick' > wednesday
 for batch in monday tuesday wednesday; do ./patents ix add $batch; done
 ./patents ix withdraw -- KR2 '-KR 3, "a\b" 特 ' KR4
+{ dated KR1 1999-09-09; dated KR4 2004-04-04; } > thursday
+./patents ix add thursday
 ./patents ix merge --all
+expect_equal "$(head -n 1 ix/manifest)" 'patents index 3'
 expect_equal "$(count 'second 5 thick')" 'KR1 1'
 cp ix/manifest before
 
@@ -34,8 +43,36 @@ if sh move.sh monday tuesday; then echo 'it moved without a withdrawal'; exit 1;
 cmp before ix/manifest
 rm -r move
 
-sh move.sh monday tuesday wednesday
+check_moved() {
+  expect_equal "$(head -n 1 ix/manifest)" 'patents index 4'
+  expect_equal "$(./patents ix search '5mm thick')" "$(printf 'KR1\t7\tsecond «5㎜ thick»')"
+  expect_equal "$(./patents ix show KR1 --date) $(./patents ix show KR5 --date)" '1999-09-09 undated'
+  for batch in monday wednesday; do ./patents ix add $batch; done
+  expect_equal "$(count '5mm thick')" 'KR1 1'
+}
+
+# Puts the old index back.
+undo_move() { rm -r ix; mv move/old ix; rm -r move; }
+
+sh move.sh monday tuesday wednesday thursday
+check_moved
+undo_move
+
+# The other way, for when the batches are gone.
+for id in KR1 KR2 KR4 KR5; do
+  date=$(./patents ix show $id --date) || date=undated
+  [ "$date" = undated ] && date= || date=", \"date\": \"$date\""
+  printf '{"id": "%s", "text": "%s"%s}\n' $id "$(./patents ix show $id)" "$date"
+done > remade
+document '-KR 3, \"a\\b\" 特 ' '' >> remade
+sh move.sh remade
+check_moved
+undo_move
+
+# An index with no dates moves to format 2.
+rm -r ix
+make_old_index
+./patents ix add tuesday
+sh move.sh tuesday
 expect_equal "$(head -n 1 ix/manifest)" 'patents index 2'
-expect_equal "$(./patents ix search '5mm thick')" "$(printf 'KR1\t7\tsecond «5㎜ thick»')"
-for batch in monday wednesday; do ./patents ix add $batch; done
 expect_equal "$(count '5mm thick')" 'KR1 1'
