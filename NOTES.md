@@ -1,14 +1,20 @@
 # Notes
 
 ## Open questions
-None.
+**Should "active" bring back a document that was already withdrawn?** The ticket for statuses says
+that the last status given wins, and that searches find an active filing. SPEC.md says that
+withdrawn documents never return (rule 3), and that rule was kept. So once a batch or `withdraw` has
+committed a withdrawal, a later "active" is left out and named on standard error, and the rest of
+its batch goes in. If filings can really be reinstated, SPEC.md has to change, and the line would
+need a text, since a merge drops a withdrawn document's text and date.
 
 ## Rules that must always hold
 1. Merging never changes the results of a search.
 2. Only the latest committed text of a document can match, and it always can.
-3. A withdrawn document never returns.
+3. A withdrawn document never returns, even if a later batch calls it active.
 4. A phrase matches only consecutive words within a single document.
-5. A batch or a withdrawal takes effect whole or not at all. Once it's reported, no crash loses it.
+5. A batch, with its texts, dates and statuses, or a withdrawal takes effect whole or not at all.
+   Once it's reported, no crash loses it.
 6. An interrupted merge picks up at the last saved word.
 7. A damaged file is reported, and never gives a wrong answer, even if the damage changes the
    format's number.
@@ -25,6 +31,7 @@ None.
 13. Changing only a date never changes a document's text, or brings back a replaced or withdrawn
     one.
 14. An earlier program refuses an index that holds dates.
+15. A batch with no status in it does just what it did before there were statuses.
 
 ## Other rules
 - A word is a run of letters and digits. Case, ligatures, subscripts, full-width forms and soft
@@ -44,17 +51,22 @@ None.
   one that's cut off at the end of a line is taken as whole.
 - A date can be corrected, but not taken away.
 - `add` counts each id once. So a new id that a later line of its batch dates is just new, and a
-  date that's the same as before is still an amendment.
+  date or an "active" that changes nothing is still an amendment.
+- Only an id's last status in a batch counts, since the batch takes effect at one moment. So
+  "withdrawn" and then "active" in the same batch withdraws nothing, and the texts and dates on both
+  lines are taken. "withdrawn" and then a text with no status takes the document out.
 - A date option may be repeated, and each one applies. Options that no date could meet aren't an
   error, and leave the undated documents.
 - `show --date` treats an id that was withdrawn or never filed as `show` does, and exits with 1.
 - An index keeps format 1 or 2, which earlier programs read, until a document is dated. It has that
-  format again if every dated document is withdrawn and merged away.
+  format again if every dated document is withdrawn and merged away. A date for an id that the same
+  batch takes out is checked but not kept, so it doesn't change the format.
 - A withdrawal is final. Its text may stay readable on disk until its segment is merged.
 - Restoring a backup, or an older manifest whose segments are all still there, undoes later
   withdrawals with no warning. The next change then removes the newer segments.
-- A batch's text or date for a withdrawn id is left out, and the id is named once on standard error.
-  The rest goes in, and the exit code is 0.
+- A batch's text, date or "active" for an id that was already withdrawn is left out, even on a line
+  that says "withdrawn". The id is named once on standard error, and isn't counted. The rest goes
+  in, and the exit code is 0. An id that the batch takes out, or only withdraws again, isn't named.
 - Withdrawing an id that was never filed fails, and withdraws none of the others. Withdrawing one
   twice succeeds.
 - A passage shows each run of spaces and control characters as one space. `show` changes nothing.
