@@ -24,11 +24,12 @@ pub fn lines_of(documents: [(Str, Str)]) -> Text {
 
 pub fn add(documents: [(Str, Str)]) -> ignorable Text { ok("add -", lines_of(documents)) }
 
-// Returns a line of a batch. An empty text or date is left out.
-pub fn line(id: Str, text: Str = "", date: Str = "") -> Text {
+// Returns a line of a batch. An empty text, date or status is left out.
+pub fn line(id: Str, text: Str = "", date: Str = "", status: Str = "") -> Text {
   var object = json.object().text("id", id)
   if not text.is_empty() { object = object.text("text", text) }
   if not date.is_empty() { object = object.text("date", date) }
+  if not status.is_empty() { object = object.text("status", status) }
   object.finish() + "\n"
 }
 

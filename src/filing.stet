@@ -12,14 +12,21 @@ import ./store
 import ./tree
 import ./words { Rules }
 
-data Line { id: Id, text: Text?, date: Date? }
+pub type Status = active | withdrawn
+
+data Line { id: Id, text: Text?, date: Date?, status: Status? }
 Line is Json { null_is_none = false }
 
-// What a batch's lines came to: a segment of their texts, and the last date for each id.
-data Filed { texts: Batch, dates: Map<Text, Date>, date_lines: List<DateLine> }
+// What a batch's lines came to: a segment of their texts, and the last date and status for each id.
+data Filed {
+  texts: Batch,
+  dates: Map<Text, Date>,
+  statuses: Map<Text, Status>,
+  textless_lines: List<TextlessLine>,
+}
 
-// A line that has a date but no text, and how many of the batch's texts came before it.
-data DateLine { number: Int, id: Text, texts_before: Size }
+// A line that has only a date or a status, and how many of the batch's texts came before it.
+data TextlessLine { number: Int, id: Text, texts_before: Size }
 
 pub data BadLine { number: Int, problem: Text }
 
@@ -28,8 +35,8 @@ pub data UnknownId { id: Text }
 // An index with other rules for words was put in this one's place while a batch was being read.
 pub data FormatChanged {}
 
-// How many ids a batch brought in, how many it amended, and those that it was too late for.
-pub data Added { new: Size = 0, amended: Size = 0, withdrawn: List<Text> = [] }
+// How many ids a batch brought in, amended and took out, and those that it was too late for.
+pub data Added { new: Size = 0, amended: Size = 0, withdrawn: Size = 0, left_out: List<Text> = [] }
 
 // Commits a batch that has a JSON document on each line, or none of it if a line is wrong.
 pub fn add(index: Path, take input: io.Reader) -> Added {
@@ -61,27 +68,35 @@ fn write_batch(staged: Path, rules: Rules, take input: io.Reader) -> Filed {
 
   io.remove(staged, durable: false)
   var builder = Builder(tree.Writer(io.create_new(staged, replacing: none)), rules), number = 0
-  var dates = Map<Text, Date>(), date_lines = List<DateLine>()
+  var dates = Map<Text, Date>(), statuses = Map<Text, Status>()
+  var textless_lines = List<TextlessLine>()
   input.each_line(line => {
     number += 1
     if line.trim().is_empty() { return }
-    Line { id, text, date } = json.decode_strict<Line>(line) catch e {
+    Line { id, text, date, status } = json.decode_strict<Line>(line) catch e {
       fail BadLine { number, problem: "{e}" }
     }
 
     if date is some(given) { dates[id] = given }
+    if status is some(given) { statuses[id] = given }
     match take text {
       some(given) => builder.add(Document { id, text: given })
-      none if date is none => fail BadLine { number, problem: `"text": is needed` }
-      none => date_lines.push(DateLine { number, id, texts_before: builder.ids.size })
+      none if date is none and status is none => fail BadLine {
+        number,
+        problem: `"text": is needed`,
+      }
+      none => textless_lines.push(TextlessLine { number, id, texts_before: builder.ids.size })
     }
   })
 
-  Filed { texts: builder.finish(), dates, date_lines }
+  Filed { texts: builder.finish(), dates, statuses, textless_lines }
 }
 
 fn commit(index: Path, staged: Path, filed: Filed, rules: Rules) -> Added {
-  claim if succeeds and not (filed.texts.ids.is_empty() and filed.dates.is_empty()) {
+  claim if succeeds
+      and not (filed.texts.ids.is_empty()
+        and filed.dates.is_empty()
+        and filed.statuses.is_empty()) {
     store.save returned _
   }
 
@@ -101,14 +116,21 @@ fn commit(index: Path, staged: Path, filed: Filed, rules: Rules) -> Added {
   written = filed.texts
   if written.ids.is_empty() {
     io.remove(staged)
-    if filed.dates.is_empty() { return Added {} }
+    if filed.dates.is_empty() and filed.statuses.is_empty() { return Added {} }
   }
 
   store.change(index, (edit latest) => {
     if latest.rules != rules { fail FormatChanged {} }
-    ids = sorted_once_each(written.ids + filed.dates.keys())
-    places = live_places(index, latest, ids)
+    ids = sorted_once_each(written.ids + filed.dates.keys() + filed.statuses.keys())
+    var places = live_places(index, latest, ids)
     require_filed(filed, id => places.has(id) or latest.withdrawn.has(id))
+    left_out = filed.too_late_for(latest.withdrawn)
+
+    // Withdrawals come first, so that their ids' texts and dates in this batch are dead on arrival.
+    taken_out = ids.filter(id => filed.withdraws(id) and not latest.withdrawn.has(id))
+    latest.withdraw(taken_out, taken_out.filter_map(id => places.get(id)))
+    places.retain((id, _) => not filed.withdraws(id))
+
     latest.set_dates(places, filed.dates)
     if not written.ids.is_empty() {
       replaced = written.ids.filter_map(id => places.get(id))
@@ -117,15 +139,25 @@ fn commit(index: Path, staged: Path, filed: Filed, rules: Rules) -> Added {
       latest.add_batch(written.root, written.ids, replaced, dates)
     }
 
-    withdrawn = ids.filter(id => latest.withdrawn.has(id))
-    Added { new: ids.size - places.size - withdrawn.size, amended: places.size, withdrawn }
+    in_force = ids.count(id => not latest.withdrawn.has(id))
+    Added { new: in_force - places.size, amended: places.size, withdrawn: taken_out.size, left_out }
   })
 }
 
-// Fails at the first line that dates an id which is neither in the index nor on an earlier line.
+fn Filed.withdraws(self, id: Str) -> Bool { @statuses.get(id) is some(:withdrawn) }
+
+// Returns those of the withdrawn ids that the batch gives a text or a date, or calls active.
+fn Filed.too_late_for(self, withdrawn: Set<Text>) -> List<Text> {
+  sorted_once_each(
+    @texts.ids.filter(id => withdrawn.has(id))
+      + withdrawn.filter(id => @dates.has(id) or @statuses.get(id) is some(:active)).keys()
+  )
+}
+
+// Fails at the first line with no text whose id is neither in the index nor on an earlier line.
 fn require_filed(filed: Filed, is_in_index: fn(Str) -> Bool) {
   var earlier = Set<Text>(), texts_seen: Size = 0
-  for line in filed.date_lines {
+  for line in filed.textless_lines {
     if is_in_index(line.id) { continue }
     earlier.extend(filed.texts.ids[texts_seen..line.texts_before])
     texts_seen = line.texts_before

@@ -48,7 +48,7 @@ data Options { index: cli.File, command: Command }
 
 type Command =
   | create                        // make an empty index
-  | add(file: cli.FileOrDash)     // add or amend documents, one {"id", "text", "date"} per line
+  | add(file: cli.FileOrDash)     // commit a batch, one {"id", "text", "date", "status"} per line
   | withdraw(ids: Ids)            // take documents out for good
   | search(phrase: Text, Search)  // print the passages that have a phrase
   | show(id: Text, Show)          // print a document's latest text
@@ -99,11 +99,12 @@ const trouble: u8 = 2
 
 fn run_add(index: Path, file: Path?) {
   added = filing.add(index, io.reader_or_stdin(file))
-  for id in added.withdrawn {
+  for id in added.left_out {
     io.print_error("patents: left out {id}, which was withdrawn")
   }
 
-  Console.print("{added.new} new, {added.amended} amended")
+  withdrawn = if added.withdrawn > 0 { ", {added.withdrawn} withdrawn" } else { "" }
+  Console.print("{added.new} new, {added.amended} amended{withdrawn}")
 }
 
 fn run_search(index: Path, text: Str, options: Search) -> u8 {
