@@ -188,3 +188,38 @@ test "dates that are added beside another command act as if one ran first" with 
     () => check_concurrent("ix add dates", "ix {other}", reads: dated_searches),
   )
 }
+
+// As `with_filings`, with two batches of statuses to add. The first has nothing else.
+fn with_statuses_to_add(is_merging: Bool, scene: fn()) {
+  with_filings(is_merging, () => {
+    write_file("statuses", line("US2", status: "withdrawn") + line("US4", status: "active"))
+    write_file(
+      "feed",
+      line("US2", "beta again", status: "active")
+        + line("US4", status: "withdrawn")
+        + line("US5", date: "2005-01-01")
+        + line("US8", "alpha", "2008-01-01", "withdrawn"),
+    )
+    scene()
+  })
+}
+
+test "whatever fails, a batch of statuses goes in whole or not at all" with scenarios {
+  with_statuses_to_add(true, () => check_all_or_nothing("ix add statuses", reads: searches))
+}
+
+test "whatever fails, a batch's texts, dates and statuses go in together" with scenarios {
+  with_statuses_to_add(
+    false,
+    () => check_all_or_nothing("ix add feed", reads: dated_searches + ["ix show US8"]),
+  )
+}
+
+test "statuses that are added beside another command act as if one ran first" with scenarios {
+  set_time_limit(120s)
+  other = each("merge", "add statuses", "withdraw US2 US4", "search beta --by-date")
+  with_statuses_to_add(
+    true,
+    () => check_concurrent("ix add feed", "ix {other}", reads: dated_searches),
+  )
+}

@@ -144,3 +144,23 @@ test "an index in format 3 or 4 gives the answers that it always did" with scena
     expect ok("check") == ""
   })
 }
+
+test "an index of each format takes statuses while its merge is paused, and keeps its format"
+    with scenarios {
+  scenarios.run(main.main, autostart: false, () => {
+    (files, header, id) = each(
+      (saved_files[..], "patents index 1\n", "US1"),
+      (format_2_files[..], "patents index 2\n", "KR1"),
+      (format_3_files[..], "patents index 3\n", "US1"),
+      (format_4_files[..], "patents index 4\n", "US1"),
+    )
+
+    for (name, contents) in files { write_file("ix/{name}", contents) }
+    batch = line(id, "zinc", "2001-01-01", "withdrawn") + line("EP1", "zinc", status: "active")
+    expect ok("add -", batch) == "1 new, 0 amended, 1 withdrawn\n"
+    expect read_file_bytes("ix/manifest")?.starts_with(header) == true
+    expect ok("merge").starts_with("resuming 1, 2")
+    expect found("zinc") == "EP1\t1\n" and ok("check") == ""
+    expect run_command("ix show {id}").stderr == "patents: {id} was withdrawn\n"
+  })
+}

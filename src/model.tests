@@ -1,5 +1,5 @@
 // Runs generated histories through the real commands, and compares every search with a plain model
-// that keeps each document's latest words and date, and knows nothing of segments.
+// that keeps each document's latest words, date and status, and knows nothing of segments.
 import server/scenarios { CommandResult, run_command }
 import ./commands { line, lines_of, ok, with_index }
 import ./samples { Word, text_of }
@@ -14,12 +14,19 @@ table Day | written: Str {
   last    | "9999-12-31"
 }
 
-type Line = text(List<Word>) | dated_text(List<Word>, Day) | date(Day)
+type Status = active | withdrawn
+
+type Line =
+  | text(List<Word>)
+  | dated_text(List<Word>, Day)
+  | date(Day)
+  | status(Status, List<Word>?, Day?)
 
 type Step =
   | add(Id, List<Word>)
   | add_two(Id, List<Word>, Id, List<Word>)
   | date(Id, Day)
+  | status(Id, Status)
   | add_lines([(Id, Line); 3])
   | withdraw(Id)
   | merge(all: Bool)
@@ -44,11 +51,13 @@ fn Model.add(edit self, documents: [(Id, List<Word>)]) {
 // Takes the lines one at a time, and keeps none of them if one is refused.
 fn Model.add_lines(edit self, lines: [(Id, Line)]) {
   var next = copy self, input = "", is_refused = false, ids = Set<Id>()
+  var left_out = Set<Id>(), called_active = Set<Id>()
   for (id, given) in lines {
-    (words, day): (List<Word>?, Day?) = match given {
-      :text(text) => (text, none)
-      :dated_text(text, date) => (text, date)
-      :date(date) => (none, date)
+    (words, day, status): (List<Word>?, Day?, Status?) = match given {
+      :text(text) => (text, none, none)
+      :dated_text(text, date) => (text, date, none)
+      :date(date) => (none, date, none)
+      :status(stated, text, date) => (text, date, stated)
     }
 
     // The last word keeps an empty text from being left out of the line.
@@ -56,19 +65,36 @@ fn Model.add_lines(edit self, lines: [(Id, Line)]) {
       id.name,
       if words is some(text) { text_of(text + [:a]) } else { "" },
       day?.written else "",
+      status?.name else "",
     )
-    if @withdrawn.has(id) { continue }
+    if @withdrawn.has(id) {
+      if words is not none or day is not none { left_out.add(id) }
+      if status is some(:active) { called_active.add(id) }
+      if status is some(:withdrawn) { called_active.swap_remove(id) }
+      continue
+    }
+
     ids.add(id)
     if words is some(text) { next.texts[id] = text + [:a] }
     if day is some(date) { next.dates[id] = date }
+    if status is some(:active) { next.withdrawn.swap_remove(id) }
+    if status is some(:withdrawn) { next.withdrawn.add(id) }
     if not next.texts.has(id) { is_refused = true }
   }
 
   result = run_command("ix add -", input: input)
   expect result.exit_code == if is_refused { 2 } else { 0 }
   if is_refused { return }
-  amended = ids.count(id => @texts.has(id))
-  expect result.stdout == "{ids.size - amended} new, {amended} amended\n"
+  next.texts.retain((id, _) => not next.withdrawn.has(id))
+  taken_out = ids.count(id => next.withdrawn.has(id))
+  amended = ids.count(id => @texts.has(id) and next.texts.has(id))
+  counts = "{ids.size - amended - taken_out} new, {amended} amended"
+  expect result.stdout
+    == if taken_out == 0 { "{counts}\n" } else { "{counts}, {taken_out} withdrawn\n" }
+
+  named = Id.all.filter(id => left_out.has(id) or called_active.has(id))
+  expect result.stderr
+    == named.map(id => "patents: left out {id.name}, which was withdrawn\n").join("")
   self = next
 }
 
@@ -77,6 +103,7 @@ fn Model.take_step(edit self, step: Step) {
     :add(id, words) => @add([(id, words)])
     :add_two(id, words, other, other_words) => @add([(id, words), (other, other_words)])
     :date(id, day) => @add_lines([(id, :date(day))])
+    :status(id, status) => @add_lines([(id, :status(status, none, none))])
     :add_lines(lines) => @add_lines(lines)
     :withdraw(id) => {
       if @texts.swap_remove(id) is not none { @withdrawn.add(id) }
@@ -181,5 +208,21 @@ test "after any history, a search finds what the latest texts and dates have" (
       expect run_command("ix show {id.name} --date").stdout
         == if model.texts.has(id) { "{model.dates.get(id)?.written else "undated"}\n" } else { "" }
     }
+  })
+}
+
+// A history's batches are short, and often refused. These are longer, and begin with an id in each
+// state: r is new, and s is withdrawn.
+test "a batch of any lines does what they would one at a time" (lines: List<(Id, Line)>)
+    with scenarios {
+  set_time_limit(120s)
+  with_index(() => {
+    var model = Model {}
+    model.add([(:p, [:a]), (:q, [:a, :b]), (:s, [:a])])
+    model.take_step(:date(:q, :leap))
+    model.take_step(:status(:s, :withdrawn))
+    model.add_lines(lines)
+    model.check_dated([:a], Options { before: none, since: none, prior_to: none, limit: none })
+    expect ok("status").lines()[0].ends_with(", {model.withdrawn.size} withdrawn")
   })
 }
