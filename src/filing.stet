@@ -5,7 +5,8 @@ import ./batch { Batch, Builder, Document, Id }
 import ./date { Date }
 import ./manifest { Manifest, Place }
 import ./names {
-  Names, are_live_texts, is_sound, is_text_of, lookups_agree, takes_batch, takes_dates, withdraws,
+  Names, are_live_texts, finds_live_texts, is_sound, is_text_of, lookups_agree, takes_batch,
+  takes_dates, withdraws,
 }
 import ./segment { Ids }
 import ./store
@@ -101,15 +102,24 @@ fn commit(index: Path, staged: Path, filed: Filed, rules: Rules) -> Added {
   }
 
   // What's saved is the manifest that was loaded, with this batch's texts in place of earlier ones,
-  // and its dates too. So an id that it only dates keeps its text, and no dead text comes back.
+  // and its dates and withdrawals too. So an id that it only dates or calls active keeps its text,
+  // and no dead text comes back.
   claim before store.save(_, saved) {
     last store.load returned loaded and every names: Names {
       if lookups_agree(names)
           and is_sound(loaded, names)
           and names.ids_in(loaded.next_number) == filed.texts.ids {
-        takes_batch(loaded, saved, names, filed.texts.ids)
+        takes_batch(loaded, saved, names, filed.texts.ids, filed.statuses)
           and takes_dates(loaded, saved, names, filed.dates)
       }
+    }
+  }
+
+  // A withdrawal is final, so none is made of an id that ends up active, or is given no status.
+  claim before store.save(_, saved) {
+    last store.load returned loaded and every id in saved.withdrawn {
+      loaded.withdrawn.has(id)
+        or (filed.statuses.has(id) and filed.statuses.get(id) is not some(:active))
     }
   }
 
@@ -127,10 +137,7 @@ fn commit(index: Path, staged: Path, filed: Filed, rules: Rules) -> Added {
     left_out = filed.too_late_for(latest.withdrawn)
 
     // Withdrawals come first, so that their ids' texts and dates in this batch are dead on arrival.
-    taken_out = ids.filter(id => filed.withdraws(id) and not latest.withdrawn.has(id))
-    latest.withdraw(taken_out, taken_out.filter_map(id => places.get(id)))
-    places.retain((id, _) => not filed.withdraws(id))
-
+    withdrawn = take_out(edit latest, edit places, ids, filed.statuses)
     latest.set_dates(places, filed.dates)
     if not written.ids.is_empty() {
       replaced = written.ids.filter_map(id => places.get(id))
@@ -140,11 +147,56 @@ fn commit(index: Path, staged: Path, filed: Filed, rules: Rules) -> Added {
     }
 
     in_force = ids.count(id => not latest.withdrawn.has(id))
-    Added { new: in_force - places.size, amended: places.size, withdrawn: taken_out.size, left_out }
+    Added { new: in_force - places.size, amended: places.size, withdrawn, left_out }
   })
 }
 
-fn Filed.withdraws(self, id: Str) -> Bool { @statuses.get(id) is some(:withdrawn) }
+// Withdraws each of the ids whose status says so, and returns how many weren't withdrawn already.
+// `places` has the ids' live texts, both before and after.
+fn take_out(
+  edit latest: Manifest,
+  edit places: Map<Text, Place>,
+  ids: [Text],
+  statuses: Map<Text, Status>,
+) -> Size {
+  claim every id: Text {
+    latest.withdrawn.has(id)
+      == ((old latest.withdrawn).has(id) or (ids.has(id) and statuses.get(id) is some(:withdrawn)))
+  }
+
+  claim identical(latest.dates, old latest.dates) and latest.next_number == old latest.next_number
+  claim every names: Names {
+    if is_sound(old latest, names) and finds_live_texts(old places, ids, old latest, names) {
+      is_sound(latest, names)
+        and finds_live_texts(places, ids, latest, names)
+        and every place: Place {
+          latest.is_live(place)
+            == ((old latest).is_live(place)
+              and not (names.id_at(place) is some(id) and latest.withdrawn.has(id)))
+        }
+    }
+  }
+
+  taken_out =
+    ids.filter(id => statuses.get(id) is some(:withdrawn) and not latest.withdrawn.has(id))
+  texts = taken_out.filter_map(id => places.get(id))
+  prove every names: Names {
+    if finds_live_texts(places, ids, latest, names) {
+      are_live_texts(texts, taken_out, latest, names)
+    }
+  }
+
+  latest.withdraw(taken_out, texts)
+  for done, id in taken_out {
+    invariant every other: Text {
+      places.get(other) == if taken_out[..done].has(other) { none } else { (old places).get(other) }
+    }
+
+    _ = places.swap_remove(id)
+  }
+
+  taken_out.size
+}
 
 // Returns those of the withdrawn ids that the batch gives a text or a date, or calls active.
 fn Filed.too_late_for(self, withdrawn: Set<Text>) -> List<Text> {
@@ -205,11 +257,8 @@ pub fn withdraw(index: Path, ids: [Text]) {
 fn live_places(index: Path, latest: Manifest, ids: [Text]) -> Map<Text, Place> {
   claim every names: Names {
     if succeeds and ids.is_sorted() and lookups_agree(names) and is_sound(latest, names) {
-      are_live_texts(result.values(), ids, latest, names) and every id: Text {
-        every place: Place {
-          (result.get(id) == place) == (ids.has(id) and is_text_of(latest, names, id, place))
-        }
-      }
+      are_live_texts(result.values(), ids, latest, names)
+        and finds_live_texts(result, ids, latest, names)
     }
   }
 

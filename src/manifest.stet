@@ -163,7 +163,7 @@ pub fn Manifest.add_batch(
     if is_sound(old self, names)
         and names.ids_in(old @next_number) == ids
         and are_live_texts(replaced, ids, old self, names) {
-      is_sound(self, names) and takes_batch(old self, self, names, ids)
+      is_sound(self, names) and takes_batch(old self, self, names, ids, Map())
     }
   }
 

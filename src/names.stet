@@ -5,7 +5,7 @@
 // `Names` does for an index's whole life, since a listed segment never changes and its number is
 // never used again.
 import ./date { Date }
-import ./filing
+import ./filing { Status }
 import ./manifest { Manifest, Merge, Place, Segment, comes_again, is_live_in, sources_of }
 import ./store
 
@@ -57,6 +57,20 @@ pub spec fn is_findable(manifest: Manifest, names: Names) -> Bool {
 pub spec fn are_live_texts(places: [Place], ids: [Text], manifest: Manifest, names: Names) -> Bool {
   every place: Place {
     places.has(place) == (manifest.is_live(place) and names.is_one_of(ids, place))
+  }
+}
+
+// `places` leads from each of these ids to its live text, and has nothing else.
+pub spec fn finds_live_texts(
+  places: Map<Text, Place>,
+  ids: [Text],
+  manifest: Manifest,
+  names: Names,
+) -> Bool {
+  every id: Text {
+    every place: Place {
+      (places.get(id) == place) == (ids.has(id) and is_text_of(manifest, names, id, place))
+    }
   }
 }
 
@@ -130,19 +144,31 @@ pub spec fn takes_dates(
   }
 }
 
-// `after` is `before` with a batch of these ids. Each id's last text in the batch is now its only
-// live one, unless the id was withdrawn, and no other id's text has changed.
-pub spec fn takes_batch(before: Manifest, after: Manifest, names: Names, ids: [Text]) -> Bool {
-  after.withdrawn == before.withdrawn and every place: Place {
-    after.is_live(place)
-      == if place.segment == before.next_number {
-        place.document < ids.size
-          and not comes_again(ids, place.document)
-          and not before.withdrawn.has(ids[place.document])
-      } else {
-        before.is_live(place) and not names.is_one_of(ids, place)
-      }
+// `after` is `before` with a batch that has texts for these ids, and these statuses. It adds just
+// its own withdrawals, and undoes none. Each id's last text in the batch is now its only live one,
+// unless the id is withdrawn, and no other id's text has changed but by being withdrawn.
+pub spec fn takes_batch(
+  before: Manifest,
+  after: Manifest,
+  names: Names,
+  ids: [Text],
+  statuses: Map<Text, Status>,
+) -> Bool {
+  every id: Text {
+    after.withdrawn.has(id) == (before.withdrawn.has(id) or statuses.get(id) is some(:withdrawn))
   }
+    and every place: Place {
+      after.is_live(place)
+        == if place.segment == before.next_number {
+          place.document < ids.size
+            and not comes_again(ids, place.document)
+            and not after.withdrawn.has(ids[place.document])
+        } else {
+          before.is_live(place)
+            and not names.is_one_of(ids, place)
+            and not (names.id_at(place) is some(id) and statuses.get(id) is some(:withdrawn))
+        }
+    }
 }
 
 // `after` is `before` with these ids withdrawn. Their texts have died, and no others have.
