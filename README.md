@@ -7,8 +7,8 @@ survive a kill or a power cut. Searches, batches and withdrawals all carry on du
 
 ## Using it
 Build it with `stet build -o patents`. A batch is a file, or `-` for standard input, with a JSON
-object on each line that has an `id`, and a `text`, a `date` or both. A known id amends that
-document.
+object on each line that has an `id`, and at least one of a `text`, a [`date`](#dates) and a
+[`status`](#statuses). A known id amends that document.
 
     $ ./patents ix create
     $ echo '{"id": "US1", "text": "A finned heat sink cools the lamp."}' | ./patents ix add -
@@ -79,6 +79,25 @@ it, so update every copy of the program first.
 Dates are in the manifest, at 4 bytes for each document. For each million, that adds 5 ms to a
 search and 15 ms to a change. Ordering by date adds 0.3 s for each million documents that match.
 
+## Statuses
+A line's `status` is `active` or `withdrawn`, and anything else refuses the batch. `withdrawn` takes
+the document out for good, as `withdraw` does. A line with no status leaves that as it is, and an
+id's last status in a batch is the one that counts. A line with no text needs an id that's in the
+index, or on an earlier line.
+
+    $ echo '{"id": "US3", "status": "withdrawn"}' | ./patents ix add -
+    0 new, 0 amended, 1 withdrawn
+    $ echo '{"id": "US3", "status": "active"}' | ./patents ix add -
+    patents: left out US3, which was withdrawn
+    0 new, 0 amended
+
+**`active` doesn't bring back a document that an earlier batch or `withdraw` took out.** Its id is
+named on standard error, the rest of the batch goes in, and the exit code is 0.
+
+An id that the batch takes out counts only as withdrawn, even if it's new, and withdrawing it again
+isn't counted. `active` alone counts as an amendment. Any index takes statuses as it is, even during
+a merge, and they don't change its format.
+
 ## Symbols
 A new index reads each character of a text or a phrase as its Unicode compatibility form (NFKC). So
 "5mm thick" finds "5㎜ thick", "80 °C for" finds "80℃for", "1 1/2" finds "1½", and "金属" finds
@@ -98,11 +117,12 @@ trademark signs 🅪, 🅫 and 🅬 are spelled out, so "Teflon🅪" is "teflonm
 | Another number | Unknown to this program, which says so and changes nothing. Use a newer one |
 
 ### Moving an old index to the new rules
-Build a new index from the batches, and **repeat the withdrawals before anyone searches it**. Stop
-adding, withdrawing and merging first. This script takes every batch that was committed, **including
-those that only gave dates**, in the order that they were, since the last text and the last date
-win. It learns the withdrawn ids by adding the batches to a scratch copy of the old index, which
-names each one that it leaves out.
+Build a new index from the batches, and **repeat those withdrawals that were made by `withdraw`
+before anyone searches it**. Stop adding, withdrawing and merging first. This script takes every
+batch that was committed, **including those that only gave dates or statuses**, in the order that
+they were, since the last text and the last date win. It learns the withdrawn ids, however they were
+withdrawn, by adding the batches to a scratch copy of the old index, which names each one that it
+leaves out.
 
 ```sh
 set -e
@@ -133,8 +153,11 @@ prints. Leave the date out if that's `undated`. A withdrawn id gets an empty tex
 Damage is reported but not repaired, so keep a backup. `flock ix cp -a ix backup` takes one while
 other commands run, and `cp -al` is safe too. Restore the whole folder, and not just its manifest.
 
-**Keep your own list of withdrawals.** They're recorded only in the manifest. So an index that's
-rebuilt from the batches has none of them, and a backup lacks the later ones, until you repeat them.
+**Keep every batch, and your own list of what you give to `withdraw`.** A withdrawal by a status is
+in its batch, so adding the batches again, in order, repeats it. One by `withdraw` is recorded only
+in the manifest, so an index that's rebuilt from the batches has none of those until you repeat
+them, even if a later `active` was left out at the time. A backup lacks the later withdrawals of
+both kinds, until you add the later batches and repeat the later `withdraw` commands.
 
 ## What's proved
 A text is *live* until it's replaced or withdrawn. A proof can't see inside a segment's file, so the
@@ -145,9 +168,11 @@ back. src/names.stet has the exact words.
 
 - An id has at most one live text, and a withdrawn id has none. That's true of a new index, and no
   command saves a manifest that breaks it.
-- In the manifest that a batch saves, its last text for each id is the live one, unless the id was
-  withdrawn. In the one that a withdrawal saves, its ids are withdrawn and have no live text.
-  Neither changes any other id's text. Reading the batch's lines is only tested.
+- In the manifest that a batch saves, the withdrawn ids are just the earlier ones and those whose
+  status in the batch is `withdrawn`. Its last text for each other id is the live one. In the one
+  that `withdraw` saves, its ids are withdrawn and have no live text. Neither changes any other id's
+  text, so `active` alone changes none. Reading the batch's lines, taking its last status for each
+  id, refusing one for an unknown id, and the report are only tested.
 - No step of a merge gives an id a live text or takes one away.
 - In the manifest that a batch saves, each live text has the date that the batch gives its id. If
   the batch gives none, it has the date that the id had, and a new id is undated. An id that the
@@ -185,9 +210,9 @@ back. src/names.stet has the exact words.
 Each proof is about one run. That runs take turns, and what a crash leaves, are only tested.
 
 ## What's tested
-- Generated histories of batches, dates, withdrawals and paused merges give the same passages as a
-  plain model, with the date options and without. A merge writes, byte for byte, the file that one
-  batch of the live documents would.
+- Generated histories of batches, dates, statuses, withdrawals and paused merges give the same
+  passages as a plain model, with the date options and without. A merge writes, byte for byte, the
+  file that one batch of the live documents would.
 - Phrases of up to 300 words are told from their near misses, and phrases are found in each script
   that has no spaces.
 - Every character that has a compatibility form, and generated mixes of symbols, find what their
@@ -195,9 +220,9 @@ Each proof is about one run. That runs take turns, and what a crash leaves, are 
   plain model.
 - golden/ has an index of each format that an earlier build wrote, with a paused merge. Each has to
   give the same answers and finish that merge, and the old one has to keep its rules through batches
-  and amendments. Those of formats 1 and 2 have to take dates. Checksums also pin how every Unicode
-  character is split and spelled by both rules, so a toolchain whose Unicode tables change that
-  fails the tests.
+  and amendments. Those of formats 1 and 2 have to take dates, and all have to take statuses.
+  Checksums also pin how every Unicode character is split and spelled by both rules, so a toolchain
+  whose Unicode tables change that fails the tests.
 - No command changes an index of an unknown format. A manifest with any one byte of its first line
   changed is refused.
 - On a simulated disk, `create`, `add`, `withdraw` and `merge` are killed, lose power or meet a
@@ -206,7 +231,8 @@ Each proof is about one run. That runs take turns, and what a crash leaves, are 
 - Generated commands on an index and on a hard-linked backup of it never change each other's files.
   None changes an index whose manifest lists a segment that has gone.
 - The scripts in test/ kill real merges, and try very many documents, very long ones, and more
-  segments than can be open at once. One moves an old index and its dates in both of the ways above.
+  segments than can be open at once. One moves an old index, with its dates and withdrawals, in both
+  of the ways above.
 
 ## What's checked as it runs
 Checksums on the manifest, and on every block of a segment, are checked at each read.
