@@ -1,6 +1,6 @@
 #!/bin/sh
-# Runs the built program on a great many documents and dates, a very long document, a very long
-# word and a very long run of symbols.
+# Runs the built program on a great many documents, dates and statuses, a very long document, a
+# very long word and a very long run of symbols.
 set -eu
 
 expect_equal() {
@@ -38,3 +38,7 @@ check_searches
 expect_equal "$("$PROGRAM" ix merge --all)" 'merged 1, 2 into 3'
 "$PROGRAM" ix check
 check_searches
+
+seq 500000 | awk '{ printf "{\"id\": \"T%d\", \"status\": \"%s\"}\n", $1, $1 % 2 ? "withdrawn" : "active" }' > statuses
+expect_equal "$("$PROGRAM" ix add statuses)" '0 new, 250000 amended, 249999 withdrawn'
+expect_equal "$(count 'gear number' | wc -l)" 250000

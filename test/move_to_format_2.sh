@@ -8,6 +8,7 @@ expect_equal() {
 
 document() { printf '{"id": "%s", "text": "%s"}\n' "$1" "$2"; }
 dated() { printf '{"id": "%s", "date": "%s"}\n' "$1" "$2"; }
+stated() { printf '{"id": "%s", "status": "%s"}\n' "$1" "$2"; }
 count() { ./patents ix search --count "$1" | tr '\t' ' '; }
 
 sed -n '/^```sh$/,/^```$/p' "$(dirname "$0")/../README.md" | grep -v '^```' > move.sh
@@ -76,3 +77,24 @@ make_old_index
 sh move.sh tuesday
 expect_equal "$(head -n 1 ix/manifest)" 'patents index 2'
 expect_equal "$(count '5mm thick')" 'KR1 1'
+
+# Withdrawals by status come with the batches. KR4's was by hand, and has to outlast an "active".
+rm -r ix move
+make_old_index
+{
+  document KR6 'gone 5㎜ thick'
+  echo '{"id": "KR7", "text": "gone 5㎜ thick", "status": "withdrawn"}'
+} > friday
+{ stated KR1 withdrawn; stated KR1 active; stated KR4 active; stated KR6 withdrawn; } > saturday
+for batch in tuesday wednesday friday; do ./patents ix add $batch; done
+./patents ix withdraw KR4
+./patents ix add saturday
+sh move.sh tuesday wednesday friday saturday
+expect_equal "$(./patents ix status | head -n 1)" '1 document, 3 withdrawn'
+expect_equal "$(count '5mm thick')" 'KR1 1'
+
+# An index that's only rebuilt lacks just the withdrawal that was made by hand.
+rm -r ix
+./patents ix create
+for batch in tuesday wednesday friday saturday; do ./patents ix add $batch; done
+expect_equal "$(count '5mm thick' | tr '\n' ' ')" 'KR1 1 KR4 1 '
