@@ -200,10 +200,10 @@ fn take_out(
 
 // Returns those of the withdrawn ids that the batch gives a text or a date, or calls active.
 fn Filed.too_late_for(self, withdrawn: Set<Text>) -> List<Text> {
-  sorted_once_each(
-    @texts.ids.filter(id => withdrawn.has(id))
-      + withdrawn.filter(id => @dates.has(id) or @statuses.get(id) is some(:active)).keys()
-  )
+  late_texts = @texts.ids.filter(id => withdrawn.has(id))
+  late_dates = @dates.filter((id, _) => withdrawn.has(id))
+  late_statuses = @statuses.filter((id, status) => status is :active and withdrawn.has(id))
+  sorted_once_each(late_texts + late_dates.keys() + late_statuses.keys())
 }
 
 // Fails at the first line with no text whose id is neither in the index nor on an earlier line.
