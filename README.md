@@ -160,54 +160,58 @@ them, even if a later `active` was left out at the time. A backup lacks the late
 both kinds, until you add the later batches and repeat the later `withdraw` commands.
 
 ## What's proved
-A text is *live* until it's replaced or withdrawn. A proof can't see inside a segment's file, so the
-first four points hold if the files have the ids that they should: a batch's segment has the
-batch's ids, a merge's output has its sources' ids, and looking an id up in a segment finds the last
-document that has it. Those three things are only tested, and so is that a saved manifest reads
-back. src/names.stet has the exact words.
+A text is *live* until it's replaced or withdrawn. Most of the proofs are about the manifest, which
+records what's live. They can't see inside a file. So it's only tested that a manifest reads back as
+it was saved, that a batch or a merge writes the right ids, texts and words to its segment, and that
+those are found there again. Each proof is also about one run of the program. That runs take turns,
+and what a crash leaves, are only tested. src/names.stet has the exact assumptions about ids.
 
-- An id has at most one live text, and a withdrawn id has none. That's true of a new index, and no
-  command saves a manifest that breaks it.
-- In the manifest that a batch saves, the withdrawn ids are just the earlier ones and those whose
-  status in the batch is `withdrawn`. Its last text for each other id is the live one. In the one
-  that `withdraw` saves, its ids are withdrawn and have no live text. Neither changes any other id's
-  text, so `active` alone changes none. Reading the batch's lines, taking its last status for each
-  id, refusing one for an unknown id, and the report are only tested.
-- No step of a merge gives an id a live text or takes one away.
-- In the manifest that a batch saves, each live text has the date that the batch gives its id. If
-  the batch gives none, it has the date that the id had, and a new id is undated. An id that the
-  batch only dates keeps its live text. No withdrawal and no step of a merge changes or loses a live
-  text's date. Reading a date, taking a batch's last one for each id, and refusing one for an
-  unknown id are only tested.
-- No change to a manifest brings a replaced or withdrawn text back to life, forgets a withdrawal, or
-  uses a segment's number again.
-- A merge plans one copy of each text that was live when it began. At the switch, a copy is live
-  just if its original still was, so no live text is lost or doubled, and none that died during the
-  merge returns. That the copies have the right words is only tested.
-- A search finds only texts that are live in the manifest that it read, and none twice. So if it
-  reads their ids correctly, it lists no withdrawn id, and no id twice. `search` and `show` ask only
-  for live texts. That a search misses no document, that `show` picks the id that was asked for,
-  and what they print are only tested.
-- Each document that a search finds carries the date that this manifest has for its text. Given the
-  dates to search between, just the documents that they rule out are dropped, and never an undated
-  one. The rest come oldest first, and then the undated. Getting those dates from the options, that
-  ties go by id, and that `--limit` comes afterwards are only tested.
-- A search looks for all of the phrase's words. It tries a document with a list of positions for
-  each different word, all read from that one document. Given those lists, in rising order, the
-  matches that it returns are exactly the places where the words are consecutive. Splitting text
-  into words, storing their positions, and fetching the right word's list from the right segment are
-  only tested.
-- No command changes an index's rules for words. A batch's segment is begun with the rules of the
-  manifest that it joins, and a search's phrase and passages are given those of the one that it
-  read. What the rules do, and that they're saved as the format's number, are only tested.
-- A merge opens no segment for writing but its output. It saves its progress only after that has
-  been synced, and switches the manifest only after a check of it has passed. That the check reads
-  the whole file is only tested.
-- Clearing up follows a save of the manifest, and removes no segment that this manifest lists or is
-  merging into. A batch is written only to a file that it has just made. `search`, `show`, `status`
-  and `check` change no file.
+**Batches and withdrawals**
+- An id has at most one live text, and a withdrawn id has none.
+- A batch withdraws just the ids whose status in it is `withdrawn`, and `withdraw` just those that
+  it's given. No command undoes a withdrawal.
+- A batch's last text for an id becomes the live one, unless the id is withdrawn. Other documents
+  keep their texts, so a date or `active` alone changes no text.
+- A document takes the date that a batch gives it, and otherwise keeps the one that it had. A new
+  one that's given no date is undated. A withdrawal changes no other document's date.
+- No batch, withdrawal or merge marks a replaced text as live again, or reuses a segment's number.
+  But a batch that repeats an old text files it anew.
 
-Each proof is about one run. That runs take turns, and what a crash leaves, are only tested.
+Only tested: reading a batch's lines, taking each id's last date and status, refusing an unknown id,
+the report, and that `create` keeps an existing index's texts and dates.
+
+**Merges**
+- No step of a merge gives an id a live text, takes one away, or changes its date.
+- A merge plans one copy of each live text in the segments that it joins. When it finishes, a copy
+  is live just if its original still was. So what was replaced or withdrawn meanwhile doesn't return.
+- A merge syncs its output before it saves its progress, and checks it before putting it to use.
+
+Only tested: that all of the work is in the file by the time of that sync, that the check notices
+damage, and that searches print the same after a merge.
+
+**Searches**
+- A search finds only live texts, so it lists no withdrawn document, and none twice. `show` also
+  reads only live texts.
+- A search looks for all of the phrase's words, within one document. Given where each word occurs
+  there, the matches are exactly the places where they're consecutive.
+- Each document that's found carries its current date. The date filter drops just those that its
+  dates rule out, and never an undated one. It puts the rest oldest first, and then the undated.
+- No command changes which rules for words an index has. Batches, phrases and passages are all
+  handed that index's rules.
+
+Only tested: splitting text into words by those rules, that a search misses no document, that the
+options turn the date filter on with the right dates, that ties go by id, that `--limit` comes last,
+that `show` picks the right id, and what's printed.
+
+**Files**
+- A batch is written only to a file that it has just made.
+- A merge asks to write to no segment but its output.
+- Clearing up comes after the manifest is saved, and picks no segment that's listed there or is
+  being merged into.
+- `search`, `show`, `status` and `check` change no file. That proof leaves out the few lines that
+  start every command.
+
+Only tested: that a segment's number leads to the right file, when it's written or removed.
 
 ## What's tested
 - Generated histories of batches, dates, statuses, withdrawals and paused merges give the same
