@@ -24,6 +24,11 @@ expect_exit 0 "$PROGRAM" ix add batch
 expect_exit 0 "$PROGRAM" ix search 'heat sink'
 expect_text out US1
 expect_exit 1 "$PROGRAM" ix search 'sink heat'
+expect_exit 2 "$PROGRAM" ix search "$(printf 'heat \265sink')"
+expect_text err UTF-8
+
+# U+FFFD is valid, and so is U+10FEB5, which the runtime uses to stand for the byte above.
+expect_exit 0 "$PROGRAM" ix search "$(printf 'heat \357\277\275 \364\217\272\265 sink')"
 
 expect_exit 2 "$PROGRAM" ix add missing
 expect_text err 'no such file or folder'

@@ -1,0 +1,45 @@
+// Phrases and ids on the command line, which can hold any bytes.
+import system
+import server/scenarios { CommandResult, run_command }
+import ./commands { add, line, ok, refusal, with_index }
+
+fn add_filings() {
+  expect add([
+    ("US1", "a 5 µm gap"),
+    ("US2", "a 5 m gap"),
+    ("US3", "Wärmetauscher"),
+    ("US4", "Ein W\u{fffd}rmetauscher"),
+    ("US5", "Der Wärmetauscher"),
+  ]) == "5 new, 0 amended\n"
+}
+
+// Returns an argument with these bytes, quoted for `run_command`.
+fn argument(typed: [u8]) -> Text { "'{system.decode_file_name(typed)}'" }
+
+test "a phrase in Latin-1 is refused" with scenarios {
+  with_index(() => {
+    add_filings()
+    phrase = each(concat(["5 ", [0xb5], "m gap"]), concat(["W", [0xe4], "rmetauscher"]))
+    expect refusal("ix search {argument(phrase)}") == "the phrase isn't UTF-8"
+  })
+}
+
+test "a valid phrase is searched, even with U+FFFD in it" with scenarios {
+  with_index(() => {
+    add_filings()
+    expect ok("search '5 µm gap'") == "US1\t2\ta «5 µm gap»\n"
+    expect ok("search W\u{fffd}rmetauscher") == "US4\t4\tEin «W\u{fffd}rmetauscher»\n"
+
+    statuses = line("US3", status: "withdrawn")
+      + line("US5", status: "withdrawn")
+      + line("US3", status: "active")
+    expect ok("add -", statuses) == "0 new, 1 amended, 1 withdrawn\n"
+    expect run_command("ix add -", input: line("US5", "Der Wärmetauscher", status: "active"))
+      == CommandResult {
+        stdout: "0 new, 0 amended\n",
+        stderr: "patents: left out US5, which was withdrawn\n",
+      }
+
+    expect ok("search Wärmetauscher") == "US3\t0\t«Wärmetauscher»\n"
+  })
+}
