@@ -1,7 +1,7 @@
 // Phrases and ids on the command line, which can hold any bytes.
 import system
 import server/scenarios { CommandResult, run_command }
-import ./commands { add, line, ok, refusal, with_index }
+import ./commands { add, found, line, ok, refusal, with_index }
 
 fn add_filings() {
   expect add([
@@ -41,5 +41,40 @@ test "a valid phrase is searched, even with U+FFFD in it" with scenarios {
       }
 
     expect ok("search Wärmetauscher") == "US3\t0\t«Wärmetauscher»\n"
+  })
+}
+
+// The runtime hands over each bad byte as a private-use character, which can also be typed.
+type Piece = byte(u8) | character(Char) | stand_in(u8)
+
+fn Piece.typed(self) -> List<u8> {
+  match self {
+    :byte(byte) => [byte | 0x80]
+    :character(c) => if c > '\u{9f}' { copy "{c}".bytes } else { copy "x".bytes }
+    :stand_in(byte) => system.decode_file_name([byte | 0x80]).into_bytes()
+  }
+}
+
+test "a phrase or an id is taken just as it was typed, or refused if that isn't UTF-8" (
+  pieces: List<Piece>,
+) with scenarios {
+  with_index(() => {
+    typed = concat(["gear ", pieces.flat_map(piece => piece.typed())])
+    given = argument(typed)
+    if typed.utf8() is some(text) {
+      _ = ok("add -", line(text, text, "2002-01-01") + line("US1", "cog", "2001-01-01"))
+      expect ok("search --count {given}") == "{text}\t1\n" and ok("show {given}") == text
+      expect ok("search cog --count --prior-to {given}") == "US1\t2001-01-01\t1\n"
+      expect ok("withdraw {given}") == "" and found("gear") == ""
+    } else {
+      look_alike = system.decode_file_name(typed)
+      _ = ok("add -", line(look_alike, look_alike, "2002-01-01"))
+      expect refusal("ix search {given}") == "the phrase isn't UTF-8"
+      for command in ["show", "search gear --prior-to", "withdraw"] {
+        expect refusal("ix {command} {given}") == "an id isn't UTF-8"
+      }
+
+      expect found("gear") == "{look_alike}\t1\n"
+    }
   })
 }
