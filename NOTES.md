@@ -43,6 +43,8 @@ need a text, since a merge drops a withdrawn document's text and date.
 - A match or a passage that begins or ends inside a character takes in all of it. So two matches in
   one character print the same line twice. An ellipsis means that some of a word wasn't shown.
 - In Chinese, Japanese, Thai, Lao, Khmer and Myanmar script, each character is a word.
+- A phrase or an id on the command line that isn't UTF-8 is refused, with exit code 2, in every
+  index. U+FFFD is valid, and is punctuation.
 - Matches may overlap: "a a" occurs twice in "a a a".
 - An id is any text that isn't empty and has no control character. Ids are compared and sorted by
   their bytes.

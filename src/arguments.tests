@@ -1,6 +1,7 @@
 // Phrases and ids on the command line, which can hold any bytes.
 import system
 import server/scenarios { CommandResult, run_command }
+import ./batch { Id }
 import ./commands { add, found, line, ok, refusal, with_index }
 
 fn add_filings() {
@@ -61,20 +62,26 @@ test "a phrase or an id is taken just as it was typed, or refused if that isn't 
   with_index(() => {
     typed = concat(["gear ", pieces.flat_map(piece => piece.typed())])
     given = argument(typed)
-    if typed.utf8() is some(text) {
-      _ = ok("add -", line(text, text, "2002-01-01") + line("US1", "cog", "2001-01-01"))
-      expect ok("search --count {given}") == "{text}\t1\n" and ok("show {given}") == text
-      expect ok("search cog --count --prior-to {given}") == "US1\t2001-01-01\t1\n"
-      expect ok("withdraw {given}") == "" and found("gear") == ""
-    } else {
-      look_alike = system.decode_file_name(typed)
-      _ = ok("add -", line(look_alike, look_alike, "2002-01-01"))
+    text = typed.utf8() else system.decode_file_name(typed)
+
+    // Two stray bytes can make a control character, which a phrase may have, but no id does.
+    id = Id.of(text) else "US2"
+    _ = ok("add -", line(id, text, "2002-01-01") + line("US1", "cog", "2001-01-01"))
+    if typed.utf8() is none {
       expect refusal("ix search {given}") == "the phrase isn't UTF-8"
       for command in ["show", "search gear --prior-to", "withdraw"] {
         expect refusal("ix {command} {given}") == "an id isn't UTF-8"
       }
 
-      expect found("gear") == "{look_alike}\t1\n"
+      expect found("gear") == "{id}\t1\n"
+      return
+    }
+
+    expect ok("search --count {given}") == "{id}\t1\n"
+    if id == text {
+      expect ok("show {given}") == text
+      expect ok("search cog --count --prior-to {given}") == "US1\t2001-01-01\t1\n"
+      expect ok("withdraw {given}") == "" and found("gear") == ""
     }
   })
 }

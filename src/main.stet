@@ -91,11 +91,32 @@ Merge is cli.Cli { steps as "--steps N", step_bytes as "--step-bytes N" }
 
 data NoWords {}
 
+type NotUtf8 = phrase | id
+
 // The document that `--prior-to` names has no date to go by.
 data NoPriorDate { id: Text, reason: Text }
 
 const nothing_found: u8 = 1
 const trouble: u8 = 2
+
+// Returns the command with its phrase and ids as they were typed.
+fn Command.as_typed(take self) -> Command {
+  match take self {
+    :withdraw(ids) => :withdraw(ids.map(id => typed(id, :id)))
+    :search(text, options) => :search(typed(text, :phrase), Search {
+      ..options,
+      prior_to: options.prior_to.map(id => typed(id, :id)),
+    })
+    :show(id, options) => :show(typed(id, :id), options)
+    other => other
+  }
+}
+
+// An argument comes with private-use characters in place of any bytes that aren't UTF-8, and those
+// would pass for punctuation.
+fn typed(argument: Str, problem: NotUtf8) -> Text {
+  system.raw_name_bytes(argument).into_text() else fail problem
+}
 
 fn run_add(index: Path, file: Path?) {
   added = filing.add(index, io.reader_or_stdin(file))
@@ -263,7 +284,7 @@ fn run(index: Path, command: Command) -> u8 {
 
 pub fn main() -> u8 {
   options = cli.read<Options>("patents") catch e { return cli.report(e) }
-  run(options.index.path(), options.command) catch e {
+  run(options.index.path(), options.command.as_typed()) catch e {
     name = options.index.text()
     message = match e {
       io.Error(error) => error.unquoted()
@@ -278,6 +299,8 @@ pub fn main() -> u8 {
       UnknownId(unknown) => "{unknown.id} was never filed. Nothing was withdrawn"
       NoPriorDate(prior) => "--prior-to: {prior.id} {prior.reason}"
       NoWords(_) => "the phrase has no words in it"
+      NotUtf8(:phrase) => "the phrase isn't UTF-8"
+      NotUtf8(:id) => "an id isn't UTF-8"
     }
 
     report(trouble, message)
