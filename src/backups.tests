@@ -3,7 +3,7 @@ import file_details
 import io
 import server/scenarios { power_loss, run_command }
 import ./commands {
-  add, add_four_batches, found, lines_of, merge_as_far_as, ok, refusal, with_index,
+  add, add_four_batches, files_of, found, lines_of, merge_as_far_as, ok, refusal, with_index,
 }
 
 // Copies ix/ to backup/ as `cp -al` does, with a hard link for each file.
@@ -26,13 +26,6 @@ test "resuming a merge in a backup made of hard links doesn't damage the index" 
     expect run_command("backup merge --steps 1 --step-bytes 1").stdout.ends_with("word \"beta\"\n")
     expect found("beta") == "US1\t1\nUS2\t1\n" and ok("check") == ""
   })
-}
-
-// Returns the name and the contents of each of an index's files.
-fn files_of(index: Path) -> List<(Text, List<u8>)> {
-  segments =
-    io.list_names("{index}/segments").map(name => (name, io.read("{index}/segments/{name}")))
-  segments + [("manifest", io.read("{index}/manifest"))]
 }
 
 table Action | arguments: Str {

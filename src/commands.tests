@@ -1,4 +1,5 @@
 // Helpers for tests that run the real main on a simulated machine, with its index in ix/.
+import io
 import json
 import server/scenarios { read_file_bytes, run_command }
 import ./batch { Document }
@@ -58,6 +59,13 @@ pub fn add_four_batches() {
 
 pub fn segment_files() -> List<Int> {
   List.filled_by(20, n => n).filter(n => read_file_bytes("ix/segments/{n}") is not none)
+}
+
+// Returns the name and the contents of each of an index's files.
+pub fn files_of(index: Path) -> List<(Text, List<u8>)> {
+  segments =
+    io.list_names("{index}/segments").map(name => (name, io.read("{index}/segments/{name}")))
+  segments + [("manifest", io.read("{index}/manifest"))]
 }
 
 // Takes the smallest steps there are, until the merge has saved this word.

@@ -1,8 +1,10 @@
 // Commands that are running when a backup is put in the index's place.
+import file_details
 import io
+import sim
 import tasks
-import server/scenarios { CommandResult, HostProcess, start_command }
-import ./commands { add, found, line, ok, with_index }
+import server/scenarios { CommandResult, HostProcess, run_command, start_command }
+import ./commands { add, files_of, found, line, ok, with_index }
 
 const replaced =
   "patents: ix: the index was replaced while this command ran, and the new one wasn't changed\n"
@@ -48,5 +50,125 @@ test "a batch that's being read doesn't ruin a backup from during another" with 
     copy_tree("backup", "ix")
     expect end_feed(later) == CommandResult { exit_code: 2, stderr: replaced }
     expect found("heat sink") == "US1\t1\n" and found("copper") == "" and ok("check") == ""
+  })
+}
+
+// What becomes of ix before the backup is copied there. The last three keep the folder itself,
+// and take its lock, as `flock ix` does.
+type Restore = moved | removed | relinked | emptied | files_removed | overwritten
+
+// Returns false if it would have to wait.
+fn Restore.carry_out(self) -> Bool {
+  _lock: io.Lock? = if self is :emptied | :files_removed | :overwritten {
+    io.lock("ix/", 0s) catch io.Error { reason: :busy, .. } { return false }
+  } else {
+    none
+  }
+
+  match self {
+    :moved => io.rename("ix", "old")
+    :removed => io.remove_tree("ix")
+    :relinked => {
+      io.remove("ix")
+      link_to("new")
+    }
+    :emptied => for name in io.list_names("ix") { io.remove_tree("ix/{name}") }
+    :files_removed => {
+      folder = io.Folder.open_to_edit("ix")
+      for entry in folder.walk(_ => true) {
+        if entry.stat.kind is :file { folder.remove(entry.name) }
+      }
+    }
+    :overwritten => {}
+  }
+
+  copy_tree("backup", "ix")
+  true
+}
+
+fn link_to(folder: Path) {
+  io.make_folders(folder)
+  file_details.make_symlink(folder, "ix")
+}
+
+fn start_from(source: Path, is_link: Bool) {
+  for name in ["ix", "old", "new"] { io.remove_tree("./{name}") }
+  if is_link { link_to("old") }
+  copy_tree(source, "ix")
+}
+
+// Makes current/, and an earlier backup/ that has part of a batch, and may have the same merge.
+fn make_two_indexes(shares_merge: Bool) {
+  add([("US1", "alpha beta ".repeat(500)), ("US2", "beta")])
+  add([("US3", "beta gamma ".repeat(500))])
+  if shares_merge { _ = ok("merge --all --steps 1 --step-bytes 1") }
+  feed = start_feed(line("US4", "beta"))
+  copy_tree("ix", "backup")
+  expect end_feed(feed).exit_code == 0
+  copy_tree("ix", "current")
+}
+
+// Restores the backup before each of the command's file operations in turn.
+fn restore_during(command: Str, input: Str, restore: Restore) {
+  start_from("backup", false)
+  on_backup = (run_command("ix {command}", input: input), files_of("ix"))
+  start_from("current", false)
+  on_current = (run_command("ix {command}", input: input), files_of("ix"))
+  expect on_backup.0.exit_code == 0 and on_current.0.exit_code == 0
+
+  var operation = 0
+  loop {
+    operation += 1
+    start_from("current", restore is :relinked)
+    (result, paused) = sim.pause_at_file_operation(
+      operation,
+      1m,
+      () => run_command("ix {command}", input: input),
+      _ => (files_of("ix") == on_current.1, restore.carry_out()),
+    )
+
+    (was_committed, was_restored) = paused else return
+    if not was_restored { continue }
+    if (result, files_of("ix")) == on_backup { continue }
+
+    // It didn't take effect in the restored index, so it has to have left that alone.
+    expect files_of("ix") == files_of("backup")
+    if restore is :moved | :removed | :relinked {
+      expect io.list_names("ix/incoming") == io.list_names("backup/incoming")
+    }
+
+    expect (result.exit_code, result.stderr) == (2, Text(replaced))
+      or (was_committed and result == on_current.0)
+  }
+}
+
+test "a change goes whole into a restored index, or leaves it alone and says so" with scenarios {
+  set_time_limit(120s)
+  with_index(() => {
+    make_two_indexes(true)
+    (command, input) = each(
+      ("add -", line("US1", "copper")),
+      ("add -", line("US1", date: "2001-01-01")),
+      ("withdraw US2", Text("")),
+      ("create", Text("")),
+    )
+    restore_during(command, input, each(Restore.all))
+  })
+}
+
+test "a merge goes whole into a restored index, or leaves it alone and says so" with scenarios {
+  set_time_limit(120s)
+  with_index(() => {
+    make_two_indexes(each(true, false))
+    restore_during("merge --all --step-bytes 6000", "", each(Restore.all))
+  })
+}
+
+test "a reader answers from one index or the other, or says that it was replaced" with scenarios {
+  set_time_limit(120s)
+  with_index(() => {
+    make_two_indexes(true)
+    command = each("search 'beta gamma' --count", "show US2", "status", "check")
+    restore_during(command, "", each(Restore.moved, :removed, :relinked))
   })
 }
