@@ -32,6 +32,8 @@ need a text, since a merge drops a withdrawn document's text and date.
     one.
 14. An earlier program refuses an index that holds dates.
 15. A batch with no status in it does just what it did before there were statuses.
+16. No running command damages an index that's restored under it. A change either takes effect whole
+    in the restored index, or leaves it untouched and says so.
 
 ## Other rules
 - A word is a run of letters and digits. Case, ligatures, subscripts, full-width forms and soft
@@ -78,8 +80,14 @@ need a text, since a merge drops a withdrawn document's text and date.
 - A merge that meets a damaged file is given up with an error, and the next one starts afresh.
 - While a listed segment is missing, `add`, `withdraw` and `merge` fail and change nothing. It takes
   a backup to mend that.
-- `add` fails, and adds nothing, if an index with the other rules for words is restored while it
-  reads a batch.
+- If another folder is put in the index's place, an `add`, `withdraw`, `merge` or `create` that's
+  running or waiting leaves it untouched, says that the index was replaced, and exits with 2. Its
+  change may or may not be in the folder that was moved away. A search answers from the folder that
+  it began with, or fails in the same way if that's been removed.
+- A backup that's copied into the index's own folder is noticed if it displaces what a running `add`
+  or `merge` has written, or has the other rules for words. Otherwise the change goes into it. Such
+  a copy isn't made at one moment, so it isn't safe while a writer runs.
+- The index's path may be a symbolic link, but no link inside an index is followed.
 - A second `add` waits for the first, and so does a second `merge`. A search never waits, and sees
   the index as it was at one moment.
 - `search` and `show` open every segment, so they fail if there are more than the system's hard

@@ -2,6 +2,7 @@
 import io
 import json { Json }
 import ./batch { Batch, Builder, Document, Id }
+import ./damage { Damaged, Replaced }
 import ./date { Date }
 import ./manifest { Manifest, Place }
 import ./names {
@@ -9,9 +10,12 @@ import ./names {
   takes_dates, withdraws,
 }
 import ./segment { Ids }
-import ./store
-import ./tree
+import ./store { Index }
+import ./tree { Tree }
 import ./words { Rules }
+
+// The name in incoming/ of the segment that's being written.
+const staged = "batch"
 
 pub type Status = active | withdrawn
 
@@ -40,35 +44,39 @@ pub data FormatChanged {}
 pub data Added { new: Size = 0, amended: Size = 0, withdrawn: Size = 0, left_out: List<Text> = [] }
 
 // Commits a batch that has a JSON document on each line, or none of it if a line is wrong.
-pub fn add(index: Path, take input: io.Reader) -> Added {
+pub fn add(index: Index, take input: io.Reader) -> Added {
   // A batch joins only an index that has the rules by which its words were split.
   claim before store.save(_, saved) {
     every Builder.new(_, used) returned _ { used == saved.rules }
   }
 
-  _turn = io.lock("{index}/incoming/")
-  staged: Path = "{index}/incoming/batch"
-  rules = store.load(index).rules
-  commit(index, staged, write_batch(staged, rules, input), rules) catch e {
-    io.remove(staged) catch _ {}  // The first failure is the one to report. The next batch retries.
+  _turn = index.incoming.lock()
+  rules = store.load(index.folder).rules
+  commit(index, write_batch(index.incoming, rules, input), rules) catch e {
+    // The first failure is the one to report. The next batch retries.
+    index.incoming.remove(staged) catch _ {}
     fail e
   }
 }
 
-fn write_batch(staged: Path, rules: Rules, take input: io.Reader) -> Filed {
+fn write_batch(incoming: io.Folder, rules: Rules, take input: io.Reader) -> Filed {
   // Writing over a leftover could reach a live segment, if a power cut left that under both names.
   // So the only file that's opened for writing is one that this call has made.
   claim never uses files except [
     files.read,
-    io.remove,
-    io.create_new,
+    io.Folder.remove,
+    io.Folder.create_new,
     io.File.resize,
     io.File.write_at,
     io.File.sync,
   ]
 
-  io.remove(staged, durable: false)
-  var builder = Builder(tree.Writer(io.create_new(staged, replacing: none)), rules), number = 0
+  incoming.remove(staged, durable: false)
+  file = incoming.create_new(staged, replacing: none) catch io.Error { reason: :exists, .. } {
+    fail Replaced {}
+  }
+
+  var builder = Builder(tree.Writer(file), rules), number = 0
   var dates = Map<Text, Date>(), statuses = Map<Text, Status>()
   var textless_lines = List<TextlessLine>()
   input.each_line(line => {
@@ -93,7 +101,7 @@ fn write_batch(staged: Path, rules: Rules, take input: io.Reader) -> Filed {
   Filed { texts: builder.finish(), dates, statuses, textless_lines }
 }
 
-fn commit(index: Path, staged: Path, filed: Filed, rules: Rules) -> Added {
+fn commit(index: Index, filed: Filed, rules: Rules) -> Added {
   claim if succeeds
       and not (filed.texts.ids.is_empty()
         and filed.dates.is_empty()
@@ -125,7 +133,7 @@ fn commit(index: Path, staged: Path, filed: Filed, rules: Rules) -> Added {
 
   written = filed.texts
   if written.ids.is_empty() {
-    io.remove(staged)
+    index.incoming.remove(staged)
     if filed.dates.is_empty() and filed.statuses.is_empty() { return Added {} }
   }
 
@@ -142,13 +150,20 @@ fn commit(index: Path, staged: Path, filed: Filed, rules: Rules) -> Added {
     if not written.ids.is_empty() {
       replaced = written.ids.filter_map(id => places.get(id))
       dates = written.ids.map(id => filed.dates.get(id) else latest.dates.get(try places.get(id)))
-      io.rename(staged, store.segment_path(index, latest.next_number))
+      require_staged(index.incoming, written.root)
+      index.incoming.rename(staged, "{latest.next_number}", into: index.segments)
       latest.add_batch(written.root, written.ids, replaced, dates)
     }
 
     in_force = ids.count(id => not latest.withdrawn.has(id))
     Added { new: in_force - places.size, amended: places.size, withdrawn, left_out }
   })
+}
+
+// A backup that's copied into the index's own folders may remove this batch, or bring another.
+fn require_staged(incoming: io.Folder, root: tree.Root) {
+  file = incoming.open(staged) catch io.Error { reason: :missing, .. } { fail Replaced {} }
+  Tree(file, root).verify_root() catch Damaged(_) { fail Replaced {} }
 }
 
 // Withdraws each of the ids whose status says so, and returns how many weren't withdrawn already.
@@ -229,7 +244,7 @@ fn sorted_once_each(take ids: List<Text>) -> List<Text> {
 
 // Withdraws all of the documents, or none. An id that was never filed is refused, since it's most
 // likely mistyped, and a withdrawal is final.
-pub fn withdraw(index: Path, ids: [Text]) {
+pub fn withdraw(index: Index, ids: [Text]) {
   claim if succeeds { store.save returned _ }
 
   // What's saved is the manifest that was loaded, without these ids' texts.
@@ -254,7 +269,7 @@ pub fn withdraw(index: Path, ids: [Text]) {
 }
 
 // Finds the live text of each id that has one. The ids have to be sorted.
-fn live_places(index: Path, latest: Manifest, ids: [Text]) -> Map<Text, Place> {
+fn live_places(index: Index, latest: Manifest, ids: [Text]) -> Map<Text, Place> {
   claim every names: Names {
     if succeeds and ids.is_sorted() and lookups_agree(names) and is_sound(latest, names) {
       are_live_texts(result.values(), ids, latest, names)
@@ -278,7 +293,7 @@ fn live_places(index: Path, latest: Manifest, ids: [Text]) -> Map<Text, Place> {
     }
 
     spec earlier = places
-    found = look_up(index, number, listed.root, ids)
+    found = look_up(index.folder, number, listed.root, ids)
     for id, document in found {
       invariant every other: Text {
         places.get(other)
@@ -297,8 +312,8 @@ fn live_places(index: Path, latest: Manifest, ids: [Text]) -> Map<Text, Place> {
 }
 
 // Returns the last document with each of these ids that a segment has, whether it's live or not.
-fn look_up(index: Path, number: Size, root: tree.Root, ids: [Text]) -> Map<Text, Size> {
-  opened = store.open_tree(index, number, root)
+fn look_up(folder: io.Folder, number: Size, root: tree.Root, ids: [Text]) -> Map<Text, Size> {
+  opened = store.open_tree(folder, number, root)
   var known = Ids(opened), found = Map<Text, Size>()
   for id in ids {
     if known.find(id) is some(document) { found[id] = document }

@@ -17,7 +17,7 @@ table Sample | id: Str {
 
 fn write_ids(filed: [Sample], block_size: u8) -> Batch {
   io.make_folders("ix/segments")
-  file = io.open_to_write(store.segment_path("ix", 1))
+  file = io.open_to_write("ix/segments/1")
   var builder = Builder(tree.Writer(file, block_size: block_size % 64), :spelled_out)
   for sample in filed { builder.add(Document { id: sample.id, text: "US1 us2" }) }
   builder.finish()
@@ -27,7 +27,7 @@ test "a batch's segment has the ids that the batch reports" (filed: List<Sample>
   written = write_ids(filed, block_size)
   expect written.ids == filed.map(sample => Text(sample.id))
 
-  opened = store.open_tree("ix", 1, written.root)
+  opened = store.open_tree(io.Folder.open_to_read("ix"), 1, written.root)
   var stored = Fields(opened, :names)
   for document, id in written.ids { expect stored.read(document) == id }
 }
@@ -43,5 +43,6 @@ test "a lookup finds just the last document with each id" (
   }
 
   ids = sought.map(sample => Text(sample.id)).sorted()
-  expect look_up("ix", 1, write_ids(filed, block_size).root, ids) == expected
+  written = write_ids(filed, block_size)
+  expect look_up(io.Folder.open_to_read("ix"), 1, written.root, ids) == expected
 }

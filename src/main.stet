@@ -4,7 +4,7 @@
 import cli
 import io
 import system
-import ./damage { Damaged }
+import ./damage { Damaged, Replaced }
 import ./date { Date }
 import ./filing { BadLine, FormatChanged, UnknownId }
 import ./merging { Abandoned, Allowance, describe, describe_progress }
@@ -13,16 +13,16 @@ import ./passage
 import ./period { Period }
 import ./phrase { Phrase }
 import ./search
-import ./store { FolderProblem, Snapshot }
+import ./store { FolderProblem, Index, Snapshot }
 import ./tree
 import ./words
 
 // Only these remove, rename or reopen a file for writing. So a merge writes just to its own output,
 // and its inputs go only by the sweep in `change`.
 claim never uses store.remove_segment except [store.change]
-claim never uses io.remove except [store.remove_segment, store.open_output, filing.add]
-claim never uses io.rename except [store.open_output, filing.commit]
-claim never uses io.open_to_write except [store.open_output]
+claim never uses io.Folder.remove except [store.remove_segment, store.open_output, filing.add]
+claim never uses io.Folder.rename except [store.open_output, filing.commit]
+claim never uses io.Folder.open_to_write except [store.open_output]
 claim never uses store.open_output except [merging.take_steps]
 
 // Whatever the command, the manifest that it saves gives an id at most one live text, and a
@@ -41,7 +41,29 @@ claim before store.save(_, saved) inside store.change, store.create {
   every store.load returned loaded { saved.rules == loaded.rules }
 }
 
-claim never uses io.save except [store.save]
+claim never uses io.Folder.save except [store.save]
+
+// Files change only through open folders, and only the start of a command opens one by its path. So
+// nothing is written to a folder that takes the index's place later.
+claim never uses files except [
+  files.read,
+  io.Folder.open_or_create,
+  io.Folder.open_to_edit,
+  io.Folder.lock,
+  io.Folder.make_folders,
+  io.Folder.save,
+  io.Folder.create_new,
+  io.Folder.open_to_write,
+  io.Folder.rename,
+  io.Folder.remove,
+  io.Folder.sync,
+  io.File.add,
+  io.File.write_at,
+  io.File.resize,
+  io.File.sync,
+]
+
+claim never uses io.Folder.open_to_edit except [store.create, store.writing]
 
 // Searches patent filings for exact phrases. INDEX is the folder that holds the index.
 data Options { index: cli.File, command: Command }
@@ -118,8 +140,8 @@ fn typed(argument: Str, problem: NotUtf8) -> Text {
   system.raw_name_bytes(argument).into_text() else fail problem
 }
 
-fn run_add(index: Path, file: Path?) {
-  added = filing.add(index, io.reader_or_stdin(file))
+fn run_add(path: Path, file: Path?) {
+  added = store.writing(path, index => filing.add(index, io.reader_or_stdin(file)))
   for id in added.left_out {
     io.print_error("patents: left out {id}, which was withdrawn")
   }
@@ -128,7 +150,7 @@ fn run_add(index: Path, file: Path?) {
   Console.print("{added.new} new, {added.amended} amended{withdrawn}")
 }
 
-fn run_search(index: Path, text: Str, options: Search) -> u8 {
+fn run_search(folder: io.Folder, text: Str, options: Search) -> u8 {
   claim never uses files except [files.read]
 
   // It looks for all of the words that were asked for, as the index's own rules split them.
@@ -139,7 +161,7 @@ fn run_search(index: Path, text: Str, options: Search) -> u8 {
     every store.snapshot returned searched { passed == searched.manifest.rules }
   }
 
-  snapshot = store.snapshot(index)
+  snapshot = store.snapshot(folder)
   rules = snapshot.manifest.rules
   sought = Phrase.of(words.list(text, rules)) else fail NoWords {}
   period = period_of(options, snapshot)
@@ -180,10 +202,10 @@ fn why_absent(snapshot: Snapshot, id: Str) -> Text {
   if snapshot.manifest.withdrawn.has(id) { "was withdrawn" } else { "was never filed" }
 }
 
-fn run_show(index: Path, id: Str, options: Show) -> u8 {
+fn run_show(folder: io.Folder, id: Str, options: Show) -> u8 {
   claim never uses files except [files.read]
 
-  snapshot = store.snapshot(index)
+  snapshot = store.snapshot(folder)
   place = search.place_of(snapshot, id)
     else return report(nothing_found, "{id} {why_absent(snapshot, id)}")
 
@@ -201,7 +223,7 @@ fn date_column(date: Date?) -> Text {
   if date is some(day) { "{day}" } else { "undated" }
 }
 
-fn run_merge(index: Path, options: Merge) {
+fn run_merge(index: Index, options: Merge) {
   var allowance = Allowance { steps: options.steps, step_bytes: options.step_bytes }
   merging.run(index, if options.all { :all } else { :tidy }, edit allowance, event => {
     Console.print(match event {
@@ -212,10 +234,10 @@ fn run_merge(index: Path, options: Merge) {
   })
 }
 
-fn run_status(index: Path) {
+fn run_status(folder: io.Folder) {
   claim never uses files except [files.read]
 
-  latest = store.load(index)
+  latest = store.load(folder)
   live = latest.segments.values().sum(listed => listed.live_count())
   Console.print("{live.with_noun("document", "documents")}, {latest.withdrawn.size} withdrawn")
   for number, listed in latest.segments {
@@ -226,26 +248,26 @@ fn run_status(index: Path) {
   if latest.merge is some(merge) { Console.print("merging {describe_progress(merge)}") }
 }
 
-fn run_check(index: Path) -> u8 {
+fn run_check(folder: io.Folder) -> u8 {
   claim never uses files except [files.read]
 
   // A merge may replace segments meanwhile. Then its inputs no longer matter, and its output does.
   var exit_code: u8 = 0, checked = Set<Size>()
   loop {
-    unchecked = store.load(index).segments.filter((number, _) => not checked.has(number))
+    unchecked = store.load(folder).segments.filter((number, _) => not checked.has(number))
     if unchecked.is_empty() { return exit_code }
     for number, listed in unchecked {
       checked.add(number)
-      flaw = flaw_in(index, number, listed.root) else continue
-      if store.load(index).segments.has(number) { exit_code = report(trouble, flaw) }
+      flaw = flaw_in(folder, number, listed.root) else continue
+      if store.load(folder).segments.has(number) { exit_code = report(trouble, flaw) }
     }
   }
 }
 
 // Reads a whole segment, and says what's wrong with it, if anything is.
-fn flaw_in(index: Path, number: Size, root: tree.Root) -> Text? {
+fn flaw_in(folder: io.Folder, number: Size, root: tree.Root) -> Text? {
   {
-    opened = store.open_tree(index, number, root)
+    opened = store.open_tree(folder, number, root)
     opened.verify() catch Damaged(damage) { return "{damage.file} is damaged" }
   } catch e {
     return match e {
@@ -261,22 +283,21 @@ fn report(exit_code: u8, message: Str) -> u8 {
   io.report(exit_code, "patents: {system.unquoted_line(message)}")
 }
 
-fn run(index: Path, command: Command) -> u8 {
+fn run(path: Path, command: Command) -> u8 {
   // A withdrawal is of just the ids that were given.
   claim before filing.withdraw(_, passed) { command is :withdraw(ids) and passed == ids }
   claim if succeeds and command is :withdraw(_) { filing.withdraw returned _ }
 
-  if command is not :create { store.require_index(index) }
-  if command is :add(_) | :withdraw(_) | :merge(_) { store.make_folders(index) }
   match command {
-    :create => store.create(index)
-    :add(file) => run_add(index, file.path())
-    :withdraw(ids) => filing.withdraw(index, ids)
-    :search(text, options) => return run_search(index, text, options)
-    :show(id, options) => return run_show(index, id, options)
-    :merge(options) => run_merge(index, options)
-    :status => run_status(index)
-    :check => return run_check(index)
+    :create => store.create(path)
+    :add(file) => run_add(path, file.path())
+    :withdraw(ids) => store.writing(path, index => filing.withdraw(index, ids))
+    :search(text, options) =>
+      return store.reading(path, folder => run_search(folder, text, options))
+    :show(id, options) => return store.reading(path, folder => run_show(folder, id, options))
+    :merge(options) => store.writing(path, index => run_merge(index, options))
+    :status => store.reading(path, folder => run_status(folder))
+    :check => return store.reading(path, folder => run_check(folder))
   }
 
   0
@@ -296,6 +317,8 @@ pub fn main() -> u8 {
         "{name}: the index has format {number}, which this program can't read"
       BadLine(line) => "line {line.number}: {line.problem}. Nothing was added"
       FormatChanged(_) => "{name} was replaced by an index of another format. Nothing was added"
+      Replaced(_) =>
+        "{name}: the index was replaced while this command ran, and the new one wasn't changed"
       UnknownId(unknown) => "{unknown.id} was never filed. Nothing was withdrawn"
       NoPriorDate(prior) => "--prior-to: {prior.id} {prior.reason}"
       NoWords(_) => "the phrase has no words in it"

@@ -1,13 +1,12 @@
 // Runs merges: chooses one, saves its progress after each step, and switches the manifest to its
 // output. Searches, batches and withdrawals carry on meanwhile.
-import io
 import ./copier { Copier }
-import ./damage { Damaged }
+import ./damage { Damaged, Replaced }
 import ./manifest { Manifest, Merge, Progress }
 import ./names { keeps_dates, keeps_ids }
 import ./policy { Goal }
 import ./segment
-import ./store
+import ./store { Index }
 import ./tree { Tree }
 
 // `steps` is how many may still be taken, or none for as many as the goal needs.
@@ -19,7 +18,7 @@ pub data Abandoned { damage: Damaged }
 pub type Event = resumed(Merge) | paused(Merge) | finished(Merge)
 
 // Carries on with an interrupted merge, if there is one, and then merges until `goal` is reached.
-pub fn run(index: Path, goal: Goal, edit allowance: Allowance, tell: fn(Event)) {
+pub fn run(index: Index, goal: Goal, edit allowance: Allowance, tell: fn(Event)) {
   // No step of a merge gives an id a text, or takes one away.
   claim before store.save(_, saved) { last store.load returned loaded and keeps_ids(loaded, saved) }
 
@@ -28,11 +27,12 @@ pub fn run(index: Path, goal: Goal, edit allowance: Allowance, tell: fn(Event)) 
     last store.load returned loaded and keeps_dates(loaded, saved)
   }
 
-  _turn = io.lock("{index}/segments/")
-  if store.load(index).merge is some(merge) { tell(:resumed(merge)) }
-  while allowance.steps != 0 and next_merge(index, goal) is some(merge) {
-    event = advance(index, merge, edit allowance) catch Damaged(damage) {
-      store.change(index, (edit latest) => latest.abandon_merge())
+  _turn = index.segments.lock()
+  if store.load(index.folder).merge is some(merge) { tell(:resumed(merge)) }
+  while allowance.steps != 0 and next_merge(index, goal) is some(next) {
+    var merge = next
+    event = advance(index, edit merge, edit allowance) catch Damaged(damage) {
+      change_merge(index, merge, (edit latest) => latest.abandon_merge())
       fail Abandoned { damage }
     }
 
@@ -41,7 +41,7 @@ pub fn run(index: Path, goal: Goal, edit allowance: Allowance, tell: fn(Event)) 
 }
 
 // Even with nothing to merge, this commits, and so clears up after a run that was killed.
-fn next_merge(index: Path, goal: Goal) -> Merge? {
+fn next_merge(index: Index, goal: Goal) -> Merge? {
   store.change(index, (edit latest) => {
     if latest.merge is none and policy.choose(latest.segments, goal) is some(numbers) {
       latest.begin_merge(numbers)
@@ -51,7 +51,19 @@ fn next_merge(index: Path, goal: Goal) -> Merge? {
   })
 }
 
-fn advance(index: Path, take merge: Merge, edit allowance: Allowance) -> Event {
+// No other run can change the merge that this one saved, so a manifest without it is a backup's.
+fn require_merge(latest: Manifest, merge: Merge) {
+  if latest.merge != merge { fail Replaced {} }
+}
+
+fn change_merge<E>(index: Index, merge: Merge, make: fn(edit Manifest) fails E) {
+  store.change(index, (edit latest) => {
+    require_merge(latest, merge)
+    make(edit latest)
+  })
+}
+
+fn advance(index: Index, edit merge: Merge, edit allowance: Allowance) -> Event {
   // The manifest is switched only to an output that has been read back whole.
   claim before Manifest.finish_merge(_, switched) {
     any store.open_tree(_, number, checked) returned opened {
@@ -59,37 +71,45 @@ fn advance(index: Path, take merge: Merge, edit allowance: Allowance) -> Event {
     }
   }
 
-  if merge.progress.stage is not :written(_) {
-    merge.progress = take_steps(index, merge, edit allowance)
-  }
-
+  if merge.progress.stage is not :written(_) { take_steps(index, edit merge, edit allowance) }
   :written(root) = merge.progress.stage else return :paused(merge)
-  store.open_tree(index, merge.output, root).verify()
-  store.change(index, (edit latest) => latest.finish_merge(root))
+  store.open_tree(index.folder, merge.output, root).verify()
+  change_merge(index, merge, (edit latest) => latest.finish_merge(root))
   :finished(merge)
 }
 
-// Returns the last progress that it saved.
-fn take_steps(index: Path, merge: Merge, edit allowance: Allowance) -> Progress {
+// Leaves `merge` with the last progress that it saved.
+fn take_steps(index: Index, edit merge: Merge, edit allowance: Allowance) {
   // The progress that's saved is of work that's durable.
   claim before Manifest.save_progress(_, saved) {
     last tree.Writer.pause returned draft and saved.draft == draft
   }
 
   // It writes to its output, and to no other segment.
-  claim before store.open_output(_, number, _) { number == merge.output }
+  claim before store.open_output(_, number, _) { number == (old merge).output }
 
-  inputs = Copier(merge, (number, listed) => store.open_tree(index, number, listed.root))
-  file = store.open_output(index, merge.output, merge.progress.draft.size)
-  var out = segment.Writer(tree.Writer(file, merge.progress.draft)), progress = merge.progress
-  while allowance.steps != 0 and progress.stage is not :written(_) {
-    stage = inputs.step(edit out, progress.stage, allowance.step_bytes)
+  inputs = Copier(merge, (number, listed) => store.open_tree(index.folder, number, listed.root))
+  var out = segment.Writer(resume_output(index, merge))
+  while allowance.steps != 0 and merge.progress.stage is not :written(_) {
+    stage = inputs.step(edit out, merge.progress.stage, allowance.step_bytes)
     progress = Progress { stage, draft: out.tree.pause() }
-    store.change(index, (edit latest) => latest.save_progress(progress))
+    change_merge(index, merge, (edit latest) => {
+      // A backup from the start of this step has the same merge, but a shorter output.
+      if index.segments.stat("{merge.output}")?.size != progress.draft.size { fail Replaced {} }
+      latest.save_progress(progress)
+    })
+
+    merge.progress = progress
     if edit allowance.steps is some(steps) { steps -= 1 }
   }
+}
 
-  progress
+// This makes, removes and renames files, so it holds the lock that a backup does.
+fn resume_output(index: Index, merge: Merge) -> tree.Writer {
+  _lock = index.folder.lock()
+  require_merge(store.load(index.folder), merge)
+  file = store.open_output(index, merge.output, merge.progress.draft.size)
+  tree.Writer(file, merge.progress.draft)
 }
 
 pub fn describe(merge: Merge) -> Text {

@@ -86,6 +86,18 @@ fn Restore.carry_out(self) -> Bool {
   true
 }
 
+// Copying over an index leaves its other files there. Nor can it stop a write that's about to be
+// made, which here lands past the end of the paused output, where the next merge cuts it off.
+fn Restore.restored_files(self) -> List<(Text, List<u8>)> {
+  if self is not :overwritten { return files_of("ix") }
+  now = Map.of_pairs(files_of("ix"))
+  files_of("backup").map(((name, saved)) => {
+    var contents = copy now[name]
+    if name == "3" { contents.truncate(saved.size) }
+    (copy name, contents)
+  })
+}
+
 fn link_to(folder: Path) {
   io.make_folders(folder)
   file_details.make_symlink(folder, "ix")
@@ -129,10 +141,13 @@ fn restore_during(command: Str, input: Str, restore: Restore) {
 
     (was_committed, was_restored) = paused else return
     if not was_restored { continue }
-    if (result, files_of("ix")) == on_backup { continue }
+
+    // A merge also reports what it did before the restore.
+    stdout = if command.starts_with("merge") { on_backup.0.stdout } else { result.stdout }
+    if (CommandResult { ..result, stdout }, files_of("ix")) == on_backup { continue }
 
     // It didn't take effect in the restored index, so it has to have left that alone.
-    expect files_of("ix") == files_of("backup")
+    expect restore.restored_files() == files_of("backup")
     if restore is :moved | :removed | :relinked {
       expect io.list_names("ix/incoming") == io.list_names("backup/incoming")
     }

@@ -8,44 +8,123 @@
 // Writers take turns by locking folders, and the system frees those locks when a process dies. The
 // index's own folder is held only while the manifest changes, incoming/ for the whole of a batch,
 // and segments/ for the whole of a merge. Readers take no lock.
+//
+// A restore may put another index in this one's place at any moment. So a run opens its folders
+// once, and reaches every file through them, never by the index's path.
 import file_details
 import file_trees
 import io
-import ./damage { Damaged }
+import ./damage { Damaged, Replaced }
 import ./manifest { Manifest }
 import ./tree { Tree }
 
 pub type FolderProblem = not_an_index | not_empty | unknown_format(number: Text)
 
-pub fn segment_path(index: Path, number: Size) -> Path { "{index}/segments/{number}" }
+// An index that's open to be changed, and the path at which it was found.
+pub type Index {
+  path: Path,
+  pub readonly folder: io.Folder,
+  pub readonly segments: io.Folder,
+  pub readonly incoming: io.Folder,
+}
 
 // Makes an empty index. If one is there already, it's kept as it is.
-pub fn create(index: Path) {
-  io.make_folders(index)
-  _lock = io.lock("{index}/")
-  if io.exists("{index}/manifest") { return save(index, load(index)) }
+pub fn create(path: Path) {
+  folder = io.Folder.open_or_create(path)
+  unless_replaced(
+    () => is_at(path, folder),
+    () => {
+      _lock = folder.lock()
+      if folder.exists("manifest") { return save(folder, load(folder)) }
 
-  // An empty manifest would have the segments of an index that has lost its own removed.
-  for name in io.list_names(index) {
-    if file_trees.is_unfinished(name) { continue }
-    if name is not "segments" | "incoming" { fail FolderProblem.not_empty }
-    if not io.list_names("{index}/{name}").is_empty() { fail FolderProblem.not_empty }
+      // An empty manifest would have the segments of an index that has lost its own removed.
+      for name in folder.list_names() {
+        if file_trees.is_unfinished(name) { continue }
+        if name is not "segments" | "incoming" { fail FolderProblem.not_empty }
+        if not folder.list_names(name).is_empty() { fail FolderProblem.not_empty }
+      }
+
+      make_folders(folder)
+      save(folder, Manifest())
+    },
+  )
+}
+
+// Hands `work` the folder of the index at `path`.
+pub fn reading<R: Owned, E>(path: Path, work: fn(io.Folder) -> R fails E) -> R {
+  require_manifest(path)
+  folder = io.Folder.open_to_read(path)
+  {
+    require_readable(folder)
+    work(folder)
+  } catch e {
+    // An answer is still that of one moment, but missing files aren't the new index's damage.
+    if not is_at(path, folder) { fail Replaced {} }
+    fail e
+  }
+}
+
+// Hands `work` the index at `path`, and fails unless that's still there afterwards.
+pub fn writing<R: Owned, E>(path: Path, work: fn(Index) -> R fails E) -> R {
+  require_manifest(path)
+  folder = io.Folder.open_to_edit(path)
+  (segments, incoming) = unless_replaced(
+    () => is_at(path, folder),
+    () => {
+      require_readable(folder)
+      make_folders(folder)
+      (folder.subfolder("segments"), folder.subfolder("incoming"))
+    },
+  )
+
+  index = Index { path, folder, segments, incoming }
+  unless_replaced(() => index.is_in_place(), () => work(index))
+}
+
+// Whether `work` succeeded or failed no longer matters if its index has been replaced.
+fn unless_replaced<R: Owned, E>(
+  is_in_place: fn() -> Bool fails io.Error,
+  work: fn() -> R fails E,
+) -> R {
+  outcome = work() catch e {
+    if not is_in_place() { fail Replaced {} }
+    fail e
   }
 
-  make_folders(index)
-  save(index, Manifest())
+  if not is_in_place() { fail Replaced {} }
+  outcome
+}
+
+fn Index.is_in_place(self) -> Bool {
+  is_same(@folder.stat("segments"), @segments)
+    and is_same(@folder.stat("incoming"), @incoming)
+    and is_at(@path, @folder)
+}
+
+fn is_at(path: Path, folder: io.Folder) -> Bool {
+  // The program's limits deny a link that leads elsewhere than it did at the start.
+  found = io.stat(path) catch io.Error { reason: :denied, .. } { return false }
+  is_same(found, folder)
+}
+
+// No other folder can get the identity of one that's open, even if that has been removed.
+fn is_same(found: io.Stat?, folder: io.Folder) -> Bool {
+  found is some(stat) and folder.stat() is some(own) and stat.is_same_file(own)
 }
 
 // Every writer begins with this, since some kinds of backup leave out an empty folder.
-pub fn make_folders(index: Path) {
-  io.make_folders("{index}/segments")
-  io.make_folders("{index}/incoming")
+fn make_folders(folder: io.Folder) {
+  folder.make_folders("segments")
+  folder.make_folders("incoming")
+}
+
+fn require_manifest(path: Path) {
+  if not io.exists("{path}/manifest") { fail FolderProblem.not_an_index }
 }
 
 // This has to come before anything is written, since another format may use the folder differently.
-pub fn require_index(index: Path) {
-  if not io.exists("{index}/manifest") { fail FolderProblem.not_an_index }
-  var manifest_file = io.reader("{index}/manifest")
+fn require_readable(folder: io.Folder) {
+  var manifest_file = folder.open("manifest").into_reader()
   first_line = manifest_file.read_until('\n') else []
   require_known_format(first_line)
 }
@@ -54,17 +133,17 @@ fn require_known_format(saved: [u8]) {
   if manifest.unknown_format(saved) is some(number) { fail FolderProblem.unknown_format(number) }
 }
 
-pub fn load(index: Path) -> Manifest {
-  file = io.open("{index}/manifest")
+pub fn load(folder: io.Folder) -> Manifest {
+  file = folder.open("manifest")
   saved = file.read_all()
   require_known_format(saved)
   manifest.decode(saved) else fail Damaged { file: file.name }
 }
 
-fn save(index: Path, latest: Manifest) { io.save("{index}/manifest", latest.encode()) }
+fn save(folder: io.Folder, latest: Manifest) { folder.save("manifest", latest.encode()) }
 
 // Commits what `make` does to the latest manifest, or nothing if it fails.
-pub fn change<R: Owned, E>(index: Path, make: fn(edit Manifest) -> R fails E) -> R {
+pub fn change<R: Owned, E>(index: Index, make: fn(edit Manifest) -> R fails E) -> R {
   // Files are removed only on the word of a manifest that this call has saved.
   claim before sweep(_, listing) {
     last save(_, saved) returned _ and identical(saved, listing)
@@ -72,47 +151,49 @@ pub fn change<R: Owned, E>(index: Path, make: fn(edit Manifest) -> R fails E) ->
 
   claim if succeeds { save returned _ }
 
-  _lock = io.lock("{index}/")
-  var latest = load(index)
-  require_segments(index, latest)
+  _lock = index.folder.lock()
+  var latest = load(index.folder)
+  require_segments(index.folder, latest)
   outcome = make(edit latest)
-  save(index, latest)
+  if not index.is_in_place() { fail Replaced {} }
+  save(index.folder, latest)
 
   // The change is committed, so this mustn't make it look as if it had failed.
-  sweep(index, latest) catch e { Log.line("patents: couldn't remove unused segments: {e}") }
+  sweep(index, latest) catch e {
+    if index.is_in_place() { Log.line("patents: couldn't remove unused segments: {e}") }
+  }
+
   outcome
 }
 
 // A manifest that lists a missing segment may be an outdated one, from a backup. The files that it
 // doesn't list would then have the only copy of its texts, so they mustn't be swept or replaced.
-fn require_segments(index: Path, latest: Manifest) {
-  for number, listed in latest.segments { _ = open_tree(index, number, listed.root) }
+fn require_segments(folder: io.Folder, latest: Manifest) {
+  for number, listed in latest.segments { _ = open_tree(folder, number, listed.root) }
 }
 
 // Removes the segments that merges have replaced, and any that a killed run left unlisted. This has
 // to follow a save of our own. A manifest that a killed run saved may not be durable yet, and a
 // power cut would then bring back one that lists the removed files.
-fn sweep(index: Path, saved: Manifest) {
+fn sweep(index: Index, saved: Manifest) {
   claim before remove_segment(_, number) { not saved.segments.has(number) }
   claim before remove_segment(_, number) {
     if saved.merge is some(merge) { merge.output != number }
   }
 
-  for name in io.list_names("{index}/segments") {
+  for name in index.segments.list_names() {
     number = Size.of(name.parse_digits(10) else continue) else continue
     if not saved.needs_file(number) { remove_segment(index, number) }
   }
 
   // Even if nothing was left, since a killed run may not have got here.
-  io.sync("{index}/segments")
+  index.segments.sync()
 }
 
-fn remove_segment(index: Path, number: Size) {
-  io.remove(segment_path(index, number), durable: false)
-}
+fn remove_segment(index: Index, number: Size) { index.segments.remove("{number}", durable: false) }
 
-pub fn open_tree(index: Path, number: Size, root: tree.Root) -> Tree {
-  file = io.open(segment_path(index, number)) catch io.Error { reason: :missing, path, .. } {
+pub fn open_tree(folder: io.Folder, number: Size, root: tree.Root) -> Tree {
+  file = folder.open("segments/{number}") catch io.Error { reason: :missing, path, .. } {
     fail Damaged { file: path }
   }
 
@@ -121,31 +202,31 @@ pub fn open_tree(index: Path, number: Size, root: tree.Root) -> Tree {
 
 // Opens a merge's output, of which the first `kept` bytes have been written, as a file that has no
 // other name. In a backup that's made of hard links, the same file may be a live segment by now.
-pub fn open_output(index: Path, number: Size, kept: Size) -> io.File {
-  path = segment_path(index, number)
-  spare: Path = "{index}/segments/spare"
-  io.remove(spare, durable: false)
+pub fn open_output(index: Index, number: Size, kept: Size) -> io.File {
+  segments = index.segments
+  name = "{number}"
+  segments.remove("spare", durable: false)
   if kept == 0 {
-    io.remove(path, durable: false)
-  } else if file_details.metadata(path, follow: true) is some(details) and details.links > 1 {
-    unshared = io.create_new(spare, replacing: path)
-    io.open(path).read_with(max_bytes: kept, chunk => unshared.add(chunk))
-    io.rename(spare, path)
+    segments.remove(name, durable: false)
+  } else if file_details.metadata_in(segments, name) is some(details) and details.links > 1 {
+    unshared = segments.create_new("spare", replacing: name)
+    segments.open(name).read_with(max_bytes: kept, chunk => unshared.add(chunk))
+    segments.rename("spare", name)
   }
 
-  io.open_to_write(path)
+  segments.open_to_write(name)
 }
 
 // The index as it was at one moment. Its files are open, so they stay readable after a merge has
 // removed them.
 pub data Snapshot { manifest: Manifest, trees: Map<Size, Tree> }
 
-pub fn snapshot(index: Path) -> Snapshot {
-  var seen = load(index)
+pub fn snapshot(folder: io.Folder) -> Snapshot {
+  var seen = load(folder)
   loop {
-    trees = open_trees(index, seen) catch Damaged(missing) {
+    trees = open_trees(folder, seen) catch Damaged(missing) {
       // A merge may have finished since the manifest was read.
-      latest = load(index)
+      latest = load(folder)
       if latest.segments == seen.segments { fail missing }
       seen = latest
       continue
@@ -155,8 +236,8 @@ pub fn snapshot(index: Path) -> Snapshot {
   }
 }
 
-fn open_trees(index: Path, seen: Manifest) -> Map<Size, Tree> {
+fn open_trees(folder: io.Folder, seen: Manifest) -> Map<Size, Tree> {
   var trees = Map<Size, Tree>()
-  for number, segment in seen.segments { trees[number] = open_tree(index, number, segment.root) }
+  for number, segment in seen.segments { trees[number] = open_tree(folder, number, segment.root) }
   trees
 }

@@ -7,7 +7,7 @@ import crc
 import cursor { put_length_prefixed }
 import io
 import leb128
-import ./damage { Damaged }
+import ./damage { Damaged, Replaced }
 
 pub const usual_block_size = 4096
 const buffer_size = 1 << 20
@@ -86,8 +86,16 @@ fn Writer.close(edit self, height: Size) -> Address {
 }
 
 fn Writer.flush(edit self) {
-  @file.write_at(@draft.size - @buffer.size, @buffer)
+  // The file has some other size only if a backup has been copied over it.
+  flushed = @draft.size - @buffer.size
+  if @file.size() != flushed { fail Replaced {} }
+  @file.write_at(flushed, @buffer)
   @buffer.clear()
+}
+
+// A sync fails if the file has been removed, as it may be to make way for a backup's.
+fn Writer.sync(self) {
+  @file.sync() catch io.Error { reason: :missing, .. } { fail Replaced {} }
 }
 
 // Makes the work so far durable, and returns the draft from which another Writer can carry on.
@@ -96,7 +104,7 @@ pub fn Writer.pause(edit self) -> Draft {
   claim after io.File.write_at(_, _, _) returned _ { io.File.sync called }
 
   @flush()
-  @file.sync()
+  @sync()
   @draft
 }
 
@@ -113,7 +121,7 @@ pub fn Writer.finish(edit self) -> Root {
 
   root = Root { address: @close(height), height }
   @flush()
-  @file.sync()
+  @sync()
   root
 }
 
@@ -129,6 +137,9 @@ pub fn Tree.verify(self) {
   var cursor = @cursor_at([])
   while cursor.key() is not none { cursor.next() }
 }
+
+// Fails unless the file has this tree's root, which no other tree's file does.
+pub fn Tree.verify_root(self) { _ = @read_block(@root.address) }
 
 // A block that has been read, and the place in it of the current entry.
 type Block {
