@@ -1,7 +1,8 @@
 // Helpers for tests that run the real main on a simulated machine, with its index in ix/.
 import io
 import json
-import server/scenarios { read_file_bytes, run_command }
+import tasks
+import server/scenarios { CommandResult, HostProcess, read_file_bytes, run_command, start_command }
 import ./batch { Document }
 import ./main
 
@@ -48,6 +49,20 @@ pub fn refusal(command: Str, input: Str = "") -> Text {
   result = run_command(command, input: input)
   expect result.stdout == "" and result.exit_code == 2
   result.stderr.trim_prefix("patents: ").trim_end()
+}
+
+// Starts an `add` whose input has these lines, and hasn't ended.
+pub fn start_feed(lines: Str) -> HostProcess {
+  feed = start_command("ix add -")
+  feed.type_text(lines)
+  _ = tasks.sleep(1s)
+  feed
+}
+
+pub fn end_feed(feed: HostProcess) -> CommandResult {
+  feed.close_input()
+  exit_code = feed.wait_for_exit(1m) else panic("it ends with its input")
+  CommandResult { exit_code, stdout: feed.stdout(), stderr: feed.stderr() }
 }
 
 pub fn add_four_batches() {

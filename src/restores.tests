@@ -2,9 +2,8 @@
 import file_details
 import io
 import sim
-import tasks
-import server/scenarios { CommandResult, HostProcess, run_command, start_command }
-import ./commands { add, files_of, found, line, ok, with_index }
+import server/scenarios { CommandResult, run_command }
+import ./commands { add, end_feed, files_of, found, line, ok, start_feed, with_index }
 
 const replaced =
   "patents: ix: the index was replaced while this command ran, and the new one wasn't changed\n"
@@ -22,20 +21,6 @@ fn copy_tree(from: Path, to: Path) {
       file.add(source.read(entry.name))
     }
   }
-}
-
-// Starts an `add` that has read these lines, and is waiting for more.
-fn start_feed(lines: Str) -> HostProcess {
-  feed = start_command("ix add -")
-  feed.type_text(lines)
-  _ = tasks.sleep(1s)
-  feed
-}
-
-fn end_feed(feed: HostProcess) -> CommandResult {
-  feed.close_input()
-  exit_code = feed.wait_for_exit(1m) else panic("it ends with its input")
-  CommandResult { exit_code, stdout: feed.stdout(), stderr: feed.stderr() }
 }
 
 test "a batch that's being read doesn't ruin a backup from during another" with scenarios {
