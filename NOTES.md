@@ -34,6 +34,7 @@ need a text, since a merge drops a withdrawn document's text and date.
 15. A batch with no status in it does just what it did before there were statuses.
 16. No running command damages an index that's restored under it. A change either takes effect whole
     in the restored index, or leaves it untouched and says so.
+17. A batch never overtakes one that was already reading or waiting.
 
 ## Other rules
 - A word is a run of letters and digits. Case, ligatures, subscripts, full-width forms and soft
@@ -88,8 +89,10 @@ need a text, since a merge drops a withdrawn document's text and date.
   or `merge` has written, or has the other rules for words. Otherwise the change goes into it. Such
   a copy isn't made at one moment, so it isn't safe while a writer runs.
 - The index's path may be a symbolic link, but no link inside an index is followed.
-- A second `add` waits for the first, and so does a second `merge`. A search never waits, and sees
-  the index as it was at one moment.
+- A second `merge` waits for the first. A search never waits, and sees the index as it was at one
+  moment.
+- A waiting batch isn't read until its turn, so a wrong one is refused only then. One that's
+  suspended keeps its place, and the later ones wait. An earlier program's `add` takes no place in line.
 - `search` and `show` open every segment, so they fail if there are more than the system's hard
   limit on open files. The other commands still work then.
 - Every command refuses an index whose manifest begins with an unknown format's number. It names

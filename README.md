@@ -38,7 +38,11 @@ object on each line that has an `id`, and at least one of a `text`, a [`date`](#
 | `status` | Lists the segments, and any unfinished merge |
 | `check` | Reads every segment against its checksums, and names each that's damaged or missing |
 
-Put `--` before a phrase or an id that begins with a hyphen.
+Put `--` before a phrase or an id that begins with a hyphen. One that isn't UTF-8 is an error.
+
+Batches commit in the order that their `add` commands started, and two that start at the same moment
+go in either order. One that's refused or killed holds nobody up. No other command waits for a slow
+feed.
 
 The exit code is 1 if `search` or `show` finds nothing, and 2 for an error. It's 141 if the output's
 pipe is closed, and 101 if `add`, `merge` or `status` can't print its report. A batch has been

@@ -12,6 +12,7 @@ import ./names {
 import ./segment { Ids }
 import ./store { Index }
 import ./tree { Tree }
+import ./waiting
 import ./words { Rules }
 
 // The name in incoming/ of the segment that's being written.
@@ -50,13 +51,21 @@ pub fn add(index: Index, take input: io.Reader) -> Added {
     every Builder.new(_, used) returned _ { used == saved.rules }
   }
 
-  _turn = index.incoming.lock()
-  rules = store.load(index.folder).rules
-  commit(index, write_batch(index.incoming, rules, input), rules) catch e {
+  turn = waiting.take_turn(index.incoming)
+  added = {
+    // segments/ may be new. A sync can be slow, so the batch takes its place in line first.
+    index.folder.sync()
+    rules = store.load(index.folder).rules
+    commit(index, write_batch(index.incoming, rules, input), rules)
+  } catch e {
     // The first failure is the one to report. The next batch retries.
     index.incoming.remove(staged) catch _ {}
+    turn.end(index.incoming)
     fail e
   }
+
+  turn.end(index.incoming)
+  added
 }
 
 fn write_batch(incoming: io.Folder, rules: Rules, take input: io.Reader) -> Filed {

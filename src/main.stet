@@ -57,6 +57,7 @@ claim never uses files except [
   io.Folder.rename,
   io.Folder.remove,
   io.Folder.sync,
+  io.File.lock,
   io.File.add,
   io.File.write_at,
   io.File.resize,

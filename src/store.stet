@@ -1,13 +1,14 @@
 // An index's folder, and how runs share it.
 //
-//     manifest         replaced whole, to commit a change
-//     segments/N       a segment, which never changes once the manifest lists it as one
-//     segments/spare   a copy that `merge` is making of its output
-//     incoming/batch   the segment that `add` is writing
+//     manifest             replaced whole, to commit a change
+//     segments/N           a segment, which never changes once the manifest lists it as one
+//     segments/spare       a copy that `merge` is making of its output
+//     incoming/batch       the segment that `add` is writing
+//     incoming/waiting-ID  a batch's place in line (waiting.stet)
 //
 // Writers take turns by locking folders, and the system frees those locks when a process dies. The
-// index's own folder is held only while the manifest changes, incoming/ for the whole of a batch,
-// and segments/ for the whole of a merge. Readers take no lock.
+// index's own folder is held only while the manifest or the names in segments/ change, incoming/
+// for the whole of a batch, and segments/ for the whole of a merge. Readers take no lock.
 //
 // A restore may put another index in this one's place at any moment. So a run opens its folders
 // once, and reaches every file through them, never by the index's path.
@@ -114,8 +115,8 @@ fn is_same(found: io.Stat?, folder: io.Folder) -> Bool {
 
 // Every writer begins with this, since some kinds of backup leave out an empty folder.
 fn make_folders(folder: io.Folder) {
-  folder.make_folders("segments")
-  folder.make_folders("incoming")
+  folder.make_folders("segments", durable: false)
+  folder.make_folders("incoming", durable: false)
 }
 
 fn require_manifest(path: Path) {
