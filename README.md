@@ -163,6 +163,16 @@ in the manifest, so an index that's rebuilt from the batches has none of those u
 them, even if a later `active` was left out at the time. A backup lacks the later withdrawals of
 both kinds, until you add the later batches and repeat the later `withdraw` commands.
 
+### Backing up
+```sh
+flock ix cp -a ix backup
+```
+
+### Restoring
+```sh
+mv ix old; cp -a backup ix
+```
+
 ## What's proved
 A text is *live* until it's replaced or withdrawn. Most of the proofs are about the manifest, which
 records what's live. They can't see inside a file. So it's only tested that a manifest reads back as

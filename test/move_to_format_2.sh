@@ -11,7 +11,7 @@ dated() { printf '{"id": "%s", "date": "%s"}\n' "$1" "$2"; }
 stated() { printf '{"id": "%s", "status": "%s"}\n' "$1" "$2"; }
 count() { ./patents ix search --count "$1" | tr '\t' ' '; }
 
-sed -n '/^```sh$/,/^```$/p' "$(dirname "$0")/../README.md" | grep -v '^```' > move.sh
+sed -n '/^### Moving/,/^```$/p' "$(dirname "$0")/../README.md" | sed '1,/^```sh$/d; $d' > move.sh
 ln -s "$PROGRAM" patents
 
 # This is what `create` wrote before there was a format 2.
