@@ -33,10 +33,12 @@ def ids(index):
     return run(index, "search", "heat sink", "--count").split()[::2]
 
 
-def start():
+def start(is_link=False):
     """Moves to a new folder, whose index has US1."""
     os.chdir(tempfile.mkdtemp(dir=TOP, prefix="a folder "))
     os.symlink(PROGRAM, "patents")
+    if is_link:
+        sh("mkdir -p disk/real; ln -s disk/real ix")
     run("ix", "create")
     add("US1")
 
@@ -51,4 +53,12 @@ def test_second_backup():
     assert ids("ix") == ["US2"], ids("ix")
 
 
+def test_link():
+    start(is_link=True)
+    sh(BACK_UP)
+    add("US2")
+    assert ids("backup") == ["US1"], ids("backup")
+
+
+test_link()
 test_second_backup()

@@ -98,3 +98,18 @@ rm -r ix
 ./patents ix create
 for batch in tuesday wednesday friday saturday; do ./patents ix add $batch; done
 expect_equal "$(count '5mm thick' | tr '\n' ' ')" 'KR1 1 KR4 1 '
+
+# Through a link, a refused move changes nothing, and one that goes ahead moves the real index.
+rm -r ix move
+make_old_index
+mkdir 'other disk'
+mv ix 'other disk/real'
+ln -s "$PWD/other disk/real" ix
+document US1 'first text' > first
+{ document US1 'second text'; document US2 'other text'; } > second
+for batch in first second; do ./patents ix add $batch; done
+if sh move.sh first; then echo 'it moved without a batch'; exit 1; fi
+expect_equal "$(./patents ix show US1)" 'second text'
+sh move.sh first second
+expect_equal "$(readlink ix) $(head -n 1 ix/manifest)" "$PWD/other disk/real patents index 2"
+expect_equal "$(./patents ix show US1)" 'second text'
