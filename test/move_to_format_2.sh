@@ -99,17 +99,34 @@ rm -r ix
 for batch in tuesday wednesday friday saturday; do ./patents ix add $batch; done
 expect_equal "$(count '5mm thick' | tr '\n' ' ')" 'KR1 1 KR4 1 '
 
-# Through a link, a refused move changes nothing, and one that goes ahead moves the real index.
-rm -r ix move
-make_old_index
-mkdir 'other disk'
-mv ix 'other disk/real'
-ln -s "$PWD/other disk/real" ix
+# However ix leads to the index, a refused move changes nothing, and one that goes ahead moves the
+# real index.
 document US1 'first text' > first
 { document US1 'second text'; document US2 'other text'; } > second
-for batch in first second; do ./patents ix add $batch; done
-if sh move.sh first; then echo 'it moved without a batch'; exit 1; fi
-expect_equal "$(./patents ix show US1)" 'second text'
-sh move.sh first second
-expect_equal "$(readlink ix) $(head -n 1 ix/manifest)" "$PWD/other disk/real patents index 2"
-expect_equal "$(./patents ix show US1)" 'second text'
+echo wrong > wrong
+everything() { find . -printf '%p %i %l\n' -type f -exec cksum {} +; }
+for target in "$PWD/site/other disk/real" 'other disk/real' 'other disk/link/' ''; do
+  mkdir -p 'site/other disk'
+  cd site
+  ln -s "$PROGRAM" patents
+  make_old_index
+  if [ -n "$target" ]; then
+    mv ix 'other disk/real'
+    ln -s real 'other disk/link'
+    ln -s "$target" ix
+  fi
+
+  for batch in first second; do ./patents ix add ../$batch; done
+  before=$(everything)
+  for batches in ../first '../first ../wrong' '../first ../missing' ''; do
+    if sh ../move.sh $batches; then echo "it moved with '$batches'"; exit 1; fi
+    expect_equal "$(./patents ix show US1)" 'second text'
+    expect_equal "$(everything)" "$before"
+  done
+
+  sh ../move.sh ../first ../second
+  expect_equal "$(readlink ix) $(head -n 1 ix/manifest)" "$target patents index 2"
+  expect_equal "$(./patents ix show US1)" 'second text'
+  cd ..
+  rm -r site
+done
