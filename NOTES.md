@@ -35,6 +35,8 @@ need a text, since a merge drops a withdrawn document's text and date.
 16. No running command damages an index that's restored under it. A change either takes effect whole
     in the restored index, or leaves it untouched and says so.
 17. A batch never overtakes one that was already reading or waiting.
+18. A backup that succeeds is a whole, separate copy of the index as it was then. One that fails
+    says so, and never costs the last good one.
 
 ## Other rules
 - A word is a run of letters and digits. Case, ligatures, subscripts, full-width forms and soft
@@ -67,6 +69,8 @@ need a text, since a merge drops a withdrawn document's text and date.
   format again if every dated document is withdrawn and merged away. A date for an id that the same
   batch takes out is checked but not kept, so it doesn't change the format.
 - A withdrawal is final. Its text may stay readable on disk until its segment is merged.
+- README.md's scripts refuse to back up a damaged index, or to restore a damaged backup. A backup
+  replaces all that's in `backup`, and is refused if that has files but no manifest.
 - Restoring a backup, or an older manifest whose segments are all still there, undoes later
   withdrawals with no warning. The next change then removes the newer segments.
 - A batch's text, date or "active" for an id that was already withdrawn is left out, even on a line

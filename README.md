@@ -154,8 +154,13 @@ each id that was ever filed, with the text that `show ID` prints and the date th
 prints. Leave the date out if that's `undated`. A withdrawn id gets an empty text and no date.
 
 ## Backups
-Damage is reported but not repaired, so keep a backup. `flock ix cp -a ix backup` takes one while
-other commands run, and `cp -al` is safe too. Restore the whole folder, and not just its manifest.
+Damage is reported but not repaired, so keep a backup. Save the two scripts below as files, and run
+them with `sh` in the folder that has `patents` and `ix`. Other commands can run meanwhile. A script
+that fails says why, and exits with a code other than 0.
+
+`ix` and `backup` may each be a symbolic link, as to another disk. The scripts replace the folder
+that it leads to, so that can't be a mount point, and they need room for one more copy beside it.
+A copy by `cp -al` is no backup, since it shares the index's files, and any damage to them.
 
 **Keep every batch, and your own list of what you give to `withdraw`.** A withdrawal by a status is
 in its batch, so adding the batches again, in order, repeats it. One by `withdraw` is recorded only
@@ -164,14 +169,58 @@ them, even if a later `active` was left out at the time. A backup lacks the late
 both kinds, until you add the later batches and repeat the later `withdraw` commands.
 
 ### Backing up
+This makes `backup` a separate copy of the index as it is now. It replaces the last one only once
+the copy has passed `check` and is on the disk. Changes wait while it copies, but searches don't.
+
 ```sh
-flock ix cp -a ix backup
+set -e
+exec 9< .; flock 9                        # One backup or restore at a time.
+if [ backup -ef ix ]; then rm backup; fi  # A link to the index is no backup.
+backup=$(realpath backup)
+new=$backup.unfinished old=$backup.outgoing
+trap '[ -e "$backup" ] || [ ! -e "$old" ] || mv -T "$old" "$backup"; rm -rf "$new"' EXIT
+rm -rf "$new"
+mkdir "$new" "$new/incoming"
+chown -f --reference=ix "$new" "$new/incoming" || true  # Only root can give a folder away.
+chmod --reference=ix "$new" "$new/incoming"
+(cd ./ix; mkdir -p segments; flock . cp -a manifest segments "$new")
+./patents "$new" check
+find "$new" -exec sync {} +
+if [ -e "$backup/manifest" ]; then rm -rf "$old"; mv -T "$backup" "$old"; fi
+mv -T "$new" "$backup"
+sync "$backup/.."
+rm -rf "$old"
 ```
 
+If it's killed just between the two renames, the last backup is left as backup.outgoing, where both
+scripts find it.
+
 ### Restoring
+This checks a copy of `backup`, and puts it in the index's place. If it's killed, run it again.
+
 ```sh
-mv ix old; cp -a backup ix
+set -e
+exec 9< .; flock 9
+if [ backup -ef ix ]; then echo 'backup is the index itself, and not a copy' >&2; exit 1; fi
+index=$(realpath ix)
+backup=$(realpath backup)
+if [ ! -e "$backup" ] && [ -e "$backup.outgoing" ]; then mv -T "$backup.outgoing" "$backup"; fi
+new=$index.unfinished old=$index.replaced-$(date +%F-%H%M%S.%N)
+trap '[ -e "$index" ] || [ ! -e "$old" ] || mv -T "$old" "$index"; rm -rf "$new"' EXIT
+rm -rf "$new"
+cp -a "$backup" "$new"
+./patents "$new" check
+find "$new" -exec sync {} +
+if [ -e "$index" ]; then mv -T "$index" "$old"; fi
+mv -T "$new" "$index"
+sync "$index/.."
 ```
+
+The index that it replaces is kept beside it, with `.replaced-` and the time in its name, for you to
+remove. An `add`, `withdraw` or `merge` that was running or waiting leaves the restored index
+untouched, says that the index was replaced, and exits with 2. Repeat those, in order.
+
+Don't restore just a manifest, or copy a backup over the files of an index that's in use.
 
 ## What's proved
 A text is *live* until it's replaced or withdrawn. Most of the proofs are about the manifest, which
