@@ -37,6 +37,7 @@ need a text, since a merge drops a withdrawn document's text and date.
 17. A batch never overtakes one that was already reading or waiting.
 18. A backup that succeeds is a whole, separate copy of the index as it was then. One that fails
     says so, and never costs the last good one.
+19. A refused move changes nothing.
 
 ## Other rules
 - A word is a run of letters and digits. Case, ligatures, subscripts, full-width forms and soft

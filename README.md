@@ -130,24 +130,31 @@ leaves out.
 
 ```sh
 set -e
-mkdir move
-cp -al ix move/scratch
-./patents move/new create
+index=$(realpath -e ix)
+move=$(dirname "$index")/move
+mkdir "$move"
+trap '[ -e "$index" ] || mv -T "$move/old" "$index"; [ -e "$move/old" ] || rm -rf "$move"' EXIT
+cp -al "$index" "$move/scratch"
+./patents "$move/new" create
+touch "$move/left-out"
 for batch in "$@"; do
-  ./patents move/new add "$batch"
-  ./patents move/scratch add "$batch" 2>> move/left-out
+  ./patents "$move/new" add "$batch"
+  ./patents "$move/scratch" add "$batch" 2>> "$move/left-out" ||
+    { tail -n 1 "$move/left-out" >&2; exit 1; }
 done
-sed -n 's/^patents: left out \(.*\), which was withdrawn$/\1/p' move/left-out > move/withdrawn
-xargs -r -d '\n' -a move/withdrawn ./patents move/new withdraw --
-./patents move/new merge --all
+sed -n 's/^patents: left out \(.*\), which was withdrawn$/\1/p' "$move/left-out" > "$move/withdrawn"
+xargs -r -d '\n' -a "$move/withdrawn" ./patents "$move/new" withdraw --
+./patents "$move/new" merge --all
 counts() { ./patents "$1" status | head -n 1; }
-[ "$(counts move/new)" = "$(counts ix)" ] || { echo 'The indexes differ' >&2; exit 1; }
-mv ix move/old
-mv move/new ix
+[ "$(counts "$move/new")" = "$(counts ix)" ] || { echo 'The indexes differ' >&2; exit 1; }
+mv -T "$index" "$move/old"
+mv -T "$move/new" "$index"
 ```
 
-It replaces ix only if both have the same numbers of live and withdrawn documents. That can't notice
-a missing batch that only amended texts or dates. Remove move/ afterwards, and take a new backup.
+It replaces ix only if both have the same numbers of live and withdrawn documents, and otherwise
+changes nothing. That can't notice a missing batch that only amended texts or dates. If ix is a
+symbolic link, it replaces the real folder, and the link still works. The old index is left in
+move/, beside the real folder. Remove that afterwards, and take a new backup.
 
 If any of the batches are gone, give the script one batch in place of them all. It needs a line for
 each id that was ever filed, with the text that `show ID` prints and the date that `show ID --date`

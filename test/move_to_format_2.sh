@@ -42,7 +42,7 @@ cp ix/manifest before
 # Without this batch, the new index wouldn't know that KR4 was withdrawn.
 if sh move.sh monday tuesday; then echo 'it moved without a withdrawal'; exit 1; fi
 cmp before ix/manifest
-rm -r move
+[ ! -e move ]
 
 check_moved() {
   expect_equal "$(head -n 1 ix/manifest)" 'patents index 4'
@@ -104,7 +104,7 @@ expect_equal "$(count '5mm thick' | tr '\n' ' ')" 'KR1 1 KR4 1 '
 document US1 'first text' > first
 { document US1 'second text'; document US2 'other text'; } > second
 echo wrong > wrong
-everything() { find . -printf '%p %i %l\n' -type f -exec cksum {} +; }
+everything() { find . -printf '%p %i %l\n' -type f -exec cksum {} + | sort; }
 for target in "$PWD/site/other disk/real" 'other disk/real' 'other disk/link/' ''; do
   mkdir -p 'site/other disk'
   cd site
