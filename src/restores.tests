@@ -172,3 +172,20 @@ test "a reader answers from one index or the other, or says that it was replaced
     restore_during(command, "", each(Restore.moved, :removed, :relinked))
   })
 }
+
+test "a command that meets the gap in a restore says so, and makes no folder there" with scenarios {
+  set_time_limit(120s)
+  with_index(() => {
+    add([("US1", "gear")])
+    command = each("add -", "withdraw US1", "merge")
+    (result, _) = sim.pause_at_file_operation(
+      each(1..=15),
+      1m,
+      () => run_command("ix {command}", input: line("US2", "cog")),
+      _ => io.rename("ix", "old"),
+    )
+
+    expect result.exit_code == 2 and not io.exists("ix")
+    expect result.stderr == replaced or result.stderr.starts_with("patents: ix isn't an index")
+  })
+}

@@ -53,8 +53,7 @@ pub fn create(path: Path) {
 
 // Hands `work` the folder of the index at `path`.
 pub fn reading<R: Owned, E>(path: Path, work: fn(io.Folder) -> R fails E) -> R {
-  require_manifest(path)
-  folder = io.Folder.open_to_read(path)
+  folder = open_folder(path, () => io.Folder.open_to_read(path))
   {
     require_readable(folder)
     work(folder)
@@ -67,8 +66,7 @@ pub fn reading<R: Owned, E>(path: Path, work: fn(io.Folder) -> R fails E) -> R {
 
 // Hands `work` the index at `path`, and fails unless that's still there afterwards.
 pub fn writing<R: Owned, E>(path: Path, work: fn(Index) -> R fails E) -> R {
-  require_manifest(path)
-  folder = io.Folder.open_to_edit(path)
+  folder = open_folder(path, () => io.Folder.open_to_edit(path))
   (segments, incoming) = unless_replaced(
     () => is_at(path, folder),
     () => {
@@ -119,8 +117,9 @@ fn make_folders(folder: io.Folder) {
   folder.make_folders("incoming", durable: false)
 }
 
-fn require_manifest(path: Path) {
+fn open_folder(path: Path, open: fn() -> io.Folder fails io.Error) -> io.Folder {
   if not io.exists("{path}/manifest") { fail FolderProblem.not_an_index }
+  open() catch io.Error { reason: :missing, .. } { fail Replaced {} }
 }
 
 // This has to come before anything is written, since another format may use the folder differently.
