@@ -302,7 +302,7 @@ fn live_places(index: Index, latest: Manifest, ids: [Text]) -> Map<Text, Place> 
     }
 
     spec earlier = places
-    found = look_up(index.folder, number, listed.root, ids)
+    found = look_up(index.segments, number, listed.root, ids)
     for id, document in found {
       invariant every other: Text {
         places.get(other)
@@ -321,8 +321,8 @@ fn live_places(index: Index, latest: Manifest, ids: [Text]) -> Map<Text, Place> 
 }
 
 // Returns the last document with each of these ids that a segment has, whether it's live or not.
-fn look_up(folder: io.Folder, number: Size, root: tree.Root, ids: [Text]) -> Map<Text, Size> {
-  opened = store.open_tree(folder, number, root)
+fn look_up(segments: io.Folder, number: Size, root: tree.Root, ids: [Text]) -> Map<Text, Size> {
+  opened = store.open_tree(segments, number, root)
   var known = Ids(opened), found = Map<Text, Size>()
   for id in ids {
     if known.find(id) is some(document) { found[id] = document }

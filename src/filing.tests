@@ -27,7 +27,7 @@ test "a batch's segment has the ids that the batch reports" (filed: List<Sample>
   written = write_ids(filed, block_size)
   expect written.ids == filed.map(sample => Text(sample.id))
 
-  opened = store.open_tree(io.Folder.open_to_read("ix"), 1, written.root)
+  opened = store.open_tree(io.Folder.open_to_read("ix/segments"), 1, written.root)
   var stored = Fields(opened, :names)
   for document, id in written.ids { expect stored.read(document) == id }
 }
@@ -44,5 +44,5 @@ test "a lookup finds just the last document with each id" (
 
   ids = sought.map(sample => Text(sample.id)).sorted()
   written = write_ids(filed, block_size)
-  expect look_up(io.Folder.open_to_read("ix"), 1, written.root, ids) == expected
+  expect look_up(io.Folder.open_to_read("ix/segments"), 1, written.root, ids) == expected
 }

@@ -268,7 +268,7 @@ fn run_check(folder: io.Folder) -> u8 {
 // Reads a whole segment, and says what's wrong with it, if anything is.
 fn flaw_in(folder: io.Folder, number: Size, root: tree.Root) -> Text? {
   {
-    opened = store.open_tree(folder, number, root)
+    opened = store.open_tree(store.open_segments(folder, number), number, root)
     opened.verify() catch Damaged(damage) { return "{damage.file} is damaged" }
   } catch e {
     return match e {

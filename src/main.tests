@@ -263,6 +263,14 @@ test "check goes on past a missing segment" with scenarios {
   })
 }
 
+test "if segments/ has gone, its segments are named as missing" with scenarios {
+  with_index(() => {
+    add([("US1", "gear")])
+    io.remove_tree("ix/segments")
+    expect refusal("ix {each("check", "search gear")}") == "ix/segments/1 is damaged or missing"
+  })
+}
+
 type Fate = intact | changed | cut_short | missing | unreadable
 
 test "check names just the segments that can't be read, whatever befell each" (fates: [Fate; 4])

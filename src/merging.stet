@@ -73,7 +73,7 @@ fn advance(index: Index, edit merge: Merge, edit allowance: Allowance) -> Event 
 
   if merge.progress.stage is not :written(_) { take_steps(index, edit merge, edit allowance) }
   :written(root) = merge.progress.stage else return :paused(merge)
-  store.open_tree(index.folder, merge.output, root).verify()
+  store.open_tree(index.segments, merge.output, root).verify()
   change_merge(index, merge, (edit latest) => latest.finish_merge(root))
   :finished(merge)
 }
@@ -88,7 +88,7 @@ fn take_steps(index: Index, edit merge: Merge, edit allowance: Allowance) {
   // It writes to its output, and to no other segment.
   claim before store.open_output(_, number, _) { number == (old merge).output }
 
-  inputs = Copier(merge, (number, listed) => store.open_tree(index.folder, number, listed.root))
+  inputs = Copier(merge, (number, listed) => store.open_tree(index.segments, number, listed.root))
   var out = segment.Writer(resume_output(index, merge))
   while allowance.steps != 0 and merge.progress.stage is not :written(_) {
     stage = inputs.step(edit out, merge.progress.stage, allowance.step_bytes)

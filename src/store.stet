@@ -153,7 +153,7 @@ pub fn change<R: Owned, E>(index: Index, make: fn(edit Manifest) -> R fails E) -
 
   _lock = index.folder.lock()
   var latest = load(index.folder)
-  require_segments(index.folder, latest)
+  require_segments(index, latest)
   outcome = make(edit latest)
   if not index.is_in_place() { fail Replaced {} }
   save(index.folder, latest)
@@ -168,8 +168,8 @@ pub fn change<R: Owned, E>(index: Index, make: fn(edit Manifest) -> R fails E) -
 
 // A manifest that lists a missing segment may be an outdated one, from a backup. The files that it
 // doesn't list would then have the only copy of its texts, so they mustn't be swept or replaced.
-fn require_segments(folder: io.Folder, latest: Manifest) {
-  for number, listed in latest.segments { _ = open_tree(folder, number, listed.root) }
+fn require_segments(index: Index, latest: Manifest) {
+  for number, listed in latest.segments { _ = open_tree(index.segments, number, listed.root) }
 }
 
 // Removes the segments that merges have replaced, and any that a killed run left unlisted. This has
@@ -192,8 +192,15 @@ fn sweep(index: Index, saved: Manifest) {
 
 fn remove_segment(index: Index, number: Size) { index.segments.remove("{number}", durable: false) }
 
-pub fn open_tree(folder: io.Folder, number: Size, root: tree.Root) -> Tree {
-  file = folder.open("segments/{number}") catch io.Error { reason: :missing, path, .. } {
+// Opens segments/ for a reader. If that's missing, so is the segment that it wants.
+pub fn open_segments(folder: io.Folder, wanted: Size) -> io.Folder {
+  folder.subfolder("segments") catch io.Error { reason: :missing, path, .. } {
+    fail Damaged { file: "{path}/{wanted}" }
+  }
+}
+
+pub fn open_tree(segments: io.Folder, number: Size, root: tree.Root) -> Tree {
+  file = segments.open("{number}") catch io.Error { reason: :missing, path, .. } {
     fail Damaged { file: path }
   }
 
@@ -238,6 +245,8 @@ pub fn snapshot(folder: io.Folder) -> Snapshot {
 
 fn open_trees(folder: io.Folder, seen: Manifest) -> Map<Size, Tree> {
   var trees = Map<Size, Tree>()
-  for number, segment in seen.segments { trees[number] = open_tree(folder, number, segment.root) }
+  first = seen.segments.keys().first() else return trees
+  segments = open_segments(folder, first)
+  for number, segment in seen.segments { trees[number] = open_tree(segments, number, segment.root) }
   trees
 }
