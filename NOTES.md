@@ -1,12 +1,7 @@
 # Notes
 
 ## Open questions
-**Should "active" bring back a document that was already withdrawn?** The ticket for statuses says
-that the last status given wins, and that searches find an active filing. SPEC.md says that
-withdrawn documents never return (rule 3), and that rule was kept. So once a batch or `withdraw` has
-committed a withdrawal, a later "active" is left out and named on standard error, and the rest of
-its batch goes in. If filings can really be reinstated, SPEC.md has to change, and the line would
-need a text, since a merge drops a withdrawn document's text and date.
+None.
 
 ## Rules that must always hold
 1. Merging never changes the results of a search.
@@ -80,6 +75,7 @@ need a text, since a merge drops a withdrawn document's text and date.
 - Withdrawing an id that was never filed fails, and withdraws none of the others. Withdrawing one
   twice succeeds.
 - A passage shows each run of spaces and control characters as one space. `show` changes nothing.
+- A merge whose output has another hard link copies it first, and other changes wait for that.
 - Only `merge` merges. It takes 4 to 16 segments whose live sizes are within a factor of 3, or else
   one whose documents are more than half dead. A live size is estimated from the share of
   documents that are live.

@@ -234,7 +234,8 @@ A text is *live* until it's replaced or withdrawn. Most of the proofs are about 
 records what's live. They can't see inside a file. So it's only tested that a manifest reads back as
 it was saved, that a batch or a merge writes the right ids, texts and words to its segment, and that
 those are found there again. Each proof is also about one run of the program. That runs take turns,
-and what a crash leaves, are only tested. src/names.stet has the exact assumptions about ids.
+the order of waiting batches, and what a crash leaves, are only tested. src/names.stet has the exact
+assumptions about ids.
 
 **Batches and withdrawals**
 - An id has at most one live text, and a withdrawn id has none.
@@ -247,8 +248,8 @@ and what a crash leaves, are only tested. src/names.stet has the exact assumptio
 - No batch, withdrawal or merge marks a replaced text as live again, or reuses a segment's number.
   But a batch that repeats an old text files it anew.
 
-Only tested: reading a batch's lines, taking each id's last date and status, refusing an unknown id,
-the report, and that `create` keeps an existing index's texts and dates.
+Only tested: reading the command line and a batch's lines, taking each id's last date and status,
+refusing an unknown id, the report, and that `create` keeps an existing index's texts and dates.
 
 **Merges**
 - No step of a merge gives an id a live text, takes one away, or changes its date.
@@ -276,12 +277,14 @@ that `show` picks the right id, and what's printed.
 **Files**
 - A batch is written only to a file that it has just made.
 - A merge asks to write to no segment but its output.
+- Files are changed only through folders that a command has opened, and never by the index's path.
 - Clearing up comes after the manifest is saved, and picks no segment that's listed there or is
   being merged into.
 - `search`, `show`, `status` and `check` change no file. That proof leaves out the few lines that
   start every command.
 
-Only tested: that a segment's number leads to the right file, when it's written or removed.
+Only tested: that a segment's number leads to the right file, when it's written or removed, that a
+command opens its folders just once, and that it notices a restore.
 
 ## What's tested
 - Generated histories of batches, dates, statuses, withdrawals and paused merges give the same
@@ -302,11 +305,18 @@ Only tested: that a segment's number leads to the right file, when it's written 
 - On a simulated disk, `create`, `add`, `withdraw` and `merge` are killed, lose power or meet a
   failing disk at each file operation. Several commands also run at once. Damage at places all
   through a segment is found by `check`, and changes no answer.
-- Generated commands on an index and on a hard-linked backup of it never change each other's files.
+- Generated commands on an index and on a hard-linked copy of it never change each other's files.
   None changes an index whose manifest lists a segment that has gone.
+- A backup is restored before each file operation of each command, which has to act as it would on
+  the backup, or leave that alone and say so.
+- Generated queues of slow, refused and killed batches commit just as a plain queue would.
+- Generated phrases and ids are taken as they were typed, or refused if they aren't UTF-8.
+- The scripts above back up and restore through generated histories, with links and without, and
+  beside running writers. Their steps are also failed and killed in turn. They aren't tried with a
+  power cut.
 - The scripts in test/ kill real merges, and try very many documents, very long ones, and more
   segments than can be open at once. One moves an old index, with its dates and withdrawals, in both
-  of the ways above.
+  of the ways above. It also moves one through links, and checks that a refusal changes no file.
 
 ## What's checked as it runs
 Checksums on the manifest, and on every block of a segment, are checked at each read.

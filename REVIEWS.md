@@ -186,3 +186,7 @@ I tried each of these.
 - A 4.8 GB segment, a 2.3 GB text, 8,000 long Chinese texts, a phrase of 5,000 words, and 100,000
   hits that share seven dates.
 - Ids, phrases and folders that look like commands or options, and JSON of the wrong shapes.
+
+## Bugs that are still open
+The first review's 4, and the second review's 4 and 5. The others have been fixed, and README.md no
+longer calls `cp -al` a backup.
