@@ -1,8 +1,5 @@
 # Notes
 
-## Open questions
-None.
-
 ## Rules that must always hold
 1. Merging never changes the results of a search.
 2. Only the latest committed text of a document can match, and it always can.
@@ -14,25 +11,24 @@ None.
 7. A damaged file is reported, and never gives a wrong answer, even if the damage changes the
    format's number.
 8. An index that an earlier build wrote gives the same answers, through any batches and merges. The
-   segments' layout and the rules for words change only with the number in the manifest's header.
+   segments' layout and the rules for words change only with the number in the manifest's header,
+   and a build from before there were dates refuses an index that holds any.
 9. No command changes another copy of the index, even one that shares its files by hard links.
 10. In a new index, a symbol and its spelled-out form find the same documents, whether it's in the
-    text or in the phrase.
+    text or in the phrase. The exception is that a symbol ends its word, so "㎏f" is "kg f", and not
+    "kgf".
 11. A search with dates lists exactly the documents that the same search without them would, less
     those whose current date rules them out. `--limit` applies only after that. An undated document
     is never ruled out.
 12. A document's date is the last one committed for it. No amendment without a date, merge or crash
-    changes it or loses it.
-13. Changing only a date never changes a document's text, or brings back a replaced or withdrawn
-    one.
-14. An earlier program refuses an index that holds dates.
-15. A batch with no status in it does just what it did before there were statuses.
-16. No running command damages an index that's restored under it. A change either takes effect whole
-    in the restored index, or leaves it untouched and says so.
-17. A batch never overtakes one that was already reading or waiting.
-18. A backup that succeeds is a whole, separate copy of the index as it was then. One that fails
+    changes it or loses it. Changing only a date never changes a text, or brings back a replaced or
+    withdrawn one.
+13. A batch never overtakes one that was already reading or waiting.
+14. A backup that succeeds is a whole, separate copy of the index as it was then. One that fails
     says so, and never costs the last good one.
-19. A refused move changes nothing.
+15. No running command damages an index that's restored under it. A change either takes effect whole
+    in the restored index, or leaves it untouched and says so.
+16. A refused move changes nothing.
 
 ## Other rules
 - A word is a run of letters and digits. Case, ligatures, subscripts, full-width forms and soft
