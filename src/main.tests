@@ -198,6 +198,27 @@ test "status lists the segments and a paused merge" with scenarios {
   })
 }
 
+test "a merge that's paused among the texts is listed, and resumed there" with scenarios {
+  with_index(() => {
+    expect add([
+      ("US1", "A finned heat sink."),
+      ("US2", "The heat sink is copper."),
+      ("US3", "A fan."),
+    ]) == "3 new, 0 amended\n"
+    expect refusal("ix withdraw US1 US9") == "US9 was never filed. Nothing was withdrawn"
+    expect ok("withdraw US2") == ""
+    expect ok("merge --all --steps 1 --step-bytes 1") == "paused 1 into 2 after 1 text\n"
+    expect ok("status").lines() == [
+      "2 documents, 1 withdrawn",
+      "segment 1: 2 live of 3, 324 bytes",
+      "merging 1 into 2 after 1 text",
+    ]
+
+    expect ok("merge") == "resuming 1 into 2 after 1 text\nmerged 1 into 2\n"
+    expect ok("search 'heat sink'") == "US1\t9\tA finned «heat sink».\n"
+  })
+}
+
 test "a damaged or missing file is reported, and nothing is removed" with scenarios {
   with_index(() => {
     add_four_batches()
