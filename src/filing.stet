@@ -2,16 +2,16 @@
 import io
 import json { Json }
 import ./batch { Batch, Builder, Document, Id }
-import ./damage { Damaged, Replaced }
 import ./date { Date }
 import ./manifest { Manifest, Place }
 import ./names {
   Names, are_live_texts, finds_live_texts, is_sound, is_text_of, lookups_agree, takes_batch,
   takes_dates, withdraws,
 }
+import ./restore
 import ./segment { Ids }
 import ./store { Index }
-import ./tree { Tree }
+import ./tree
 import ./waiting
 import ./words { Rules }
 
@@ -37,9 +37,6 @@ data TextlessLine { number: Int, id: Text, texts_before: Size }
 pub data BadLine { number: Int, problem: Text }
 
 pub data UnknownId { id: Text }
-
-// An index with other rules for words was put in this one's place while a batch was being read.
-pub data FormatChanged {}
 
 // How many ids a batch brought in, amended and took out, and those that it was too late for.
 pub data Added { new: Size = 0, amended: Size = 0, withdrawn: Size = 0, left_out: List<Text> = [] }
@@ -81,10 +78,7 @@ fn write_batch(incoming: io.Folder, rules: Rules, take input: io.Reader) -> File
   ]
 
   incoming.remove(staged, durable: false)
-  file = incoming.create_new(staged, replacing: none) catch io.Error { reason: :exists, .. } {
-    fail Replaced {}
-  }
-
+  file = restore.create_staged(incoming, staged)
   var builder = Builder(tree.Writer(file), rules), number = 0
   var dates = Map<Text, Date>(), statuses = Map<Text, Status>()
   var textless_lines = List<TextlessLine>()
@@ -147,7 +141,7 @@ fn commit(index: Index, filed: Filed, rules: Rules) -> Added {
   }
 
   store.change(index, (edit latest) => {
-    if latest.rules != rules { fail FormatChanged {} }
+    restore.require_rules(latest, rules)
     ids = sorted_once_each(written.ids + filed.dates.keys() + filed.statuses.keys())
     var places = live_places(index, latest, ids)
     require_filed(filed, id => places.has(id) or latest.withdrawn.has(id))
@@ -159,7 +153,7 @@ fn commit(index: Index, filed: Filed, rules: Rules) -> Added {
     if not written.ids.is_empty() {
       replaced = written.ids.filter_map(id => places.get(id))
       dates = written.ids.map(id => filed.dates.get(id) else latest.dates.get(try places.get(id)))
-      require_staged(index.incoming, written.root)
+      restore.require_staged(index.incoming, staged, written.root)
       index.incoming.rename(staged, "{latest.next_number}", into: index.segments)
       latest.add_batch(written.root, written.ids, replaced, dates)
     }
@@ -167,12 +161,6 @@ fn commit(index: Index, filed: Filed, rules: Rules) -> Added {
     in_force = ids.count(id => not latest.withdrawn.has(id))
     Added { new: in_force - places.size, amended: places.size, withdrawn, left_out }
   })
-}
-
-// A backup that's copied into the index's own folders may remove this batch, or bring another.
-fn require_staged(incoming: io.Folder, root: tree.Root) {
-  file = incoming.open(staged) catch io.Error { reason: :missing, .. } { fail Replaced {} }
-  Tree(file, root).verify_root() catch Damaged(_) { fail Replaced {} }
 }
 
 // Withdraws each of the ids whose status says so, and returns how many weren't withdrawn already.

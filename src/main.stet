@@ -4,14 +4,15 @@
 import cli
 import io
 import system
-import ./damage { Damaged, Replaced }
+import ./damage { Damaged }
 import ./date { Date }
-import ./filing { BadLine, FormatChanged, UnknownId }
+import ./filing { BadLine, UnknownId }
 import ./merging { Abandoned, Allowance, describe, describe_progress }
 import ./names { stays_sound }
 import ./passage
 import ./period { Period }
 import ./phrase { Phrase }
+import ./restore { Replaced }
 import ./search
 import ./store { FolderProblem, Index, Snapshot }
 import ./tree
@@ -317,7 +318,8 @@ pub fn main() -> u8 {
       FolderProblem(:unknown_format(number)) =>
         "{name}: the index has format {number}, which this program can't read"
       BadLine(line) => "line {line.number}: {line.problem}. Nothing was added"
-      FormatChanged(_) => "{name} was replaced by an index of another format. Nothing was added"
+      Replaced { sign: :rules } =>
+        "{name} was replaced by an index of another format. Nothing was added"
       Replaced(_) =>
         "{name}: the index was replaced while this command ran, and the new one wasn't changed"
       UnknownId(unknown) => "{unknown.id} was never filed. Nothing was withdrawn"

@@ -1,10 +1,11 @@
 // Runs merges: chooses one, saves its progress after each step, and switches the manifest to its
 // output. Searches, batches and withdrawals carry on meanwhile.
 import ./copier { Copier }
-import ./damage { Damaged, Replaced }
+import ./damage { Damaged }
 import ./manifest { Manifest, Merge, Progress }
 import ./names { keeps_dates, keeps_ids }
 import ./policy { Goal }
+import ./restore
 import ./segment
 import ./store { Index }
 import ./tree { Tree }
@@ -51,14 +52,9 @@ fn next_merge(index: Index, goal: Goal) -> Merge? {
   })
 }
 
-// No other run can change the merge that this one saved, so a manifest without it is a backup's.
-fn require_merge(latest: Manifest, merge: Merge) {
-  if latest.merge != merge { fail Replaced {} }
-}
-
 fn change_merge<E>(index: Index, merge: Merge, make: fn(edit Manifest) fails E) {
   store.change(index, (edit latest) => {
-    require_merge(latest, merge)
+    restore.require_merge(latest, merge)
     make(edit latest)
   })
 }
@@ -94,8 +90,7 @@ fn take_steps(index: Index, edit merge: Merge, edit allowance: Allowance) {
     stage = inputs.step(edit out, merge.progress.stage, allowance.step_bytes)
     progress = Progress { stage, draft: out.tree.pause() }
     change_merge(index, merge, (edit latest) => {
-      // A backup from the start of this step has the same merge, but a shorter output.
-      if index.segments.stat("{merge.output}")?.size != progress.draft.size { fail Replaced {} }
+      restore.require_output(index.segments, merge.output, progress.draft.size)
       latest.save_progress(progress)
     })
 
@@ -107,7 +102,7 @@ fn take_steps(index: Index, edit merge: Merge, edit allowance: Allowance) {
 // This makes, removes and renames files, so it holds the lock that a backup does.
 fn resume_output(index: Index, merge: Merge) -> tree.Writer {
   _lock = index.folder.lock()
-  require_merge(store.load(index.folder), merge)
+  restore.require_merge(store.load(index.folder), merge)
   file = store.open_output(index, merge.output, merge.progress.draft.size)
   tree.Writer(file, merge.progress.draft)
 }

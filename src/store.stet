@@ -11,19 +11,20 @@
 // for the whole of a batch, and segments/ for the whole of a merge. Readers take no lock.
 //
 // A restore may put another index in this one's place at any moment. So a run opens its folders
-// once, and reaches every file through them, never by the index's path.
+// once, and reaches every file through them, never by the index's path (restore.stet).
 import file_details
 import file_trees
 import io
-import ./damage { Damaged, Replaced }
+import ./damage { Damaged }
 import ./manifest { Manifest }
+import ./restore
 import ./tree { Tree }
 
 pub type FolderProblem = not_an_index | not_empty | unknown_format(number: Text)
 
 // An index that's open to be changed, and the path at which it was found.
 pub type Index {
-  path: Path,
+  pub readonly path: Path,
   pub readonly folder: io.Folder,
   pub readonly segments: io.Folder,
   pub readonly incoming: io.Folder,
@@ -32,8 +33,8 @@ pub type Index {
 // Makes an empty index. If one is there already, it's kept as it is.
 pub fn create(path: Path) {
   folder = io.Folder.open_or_create(path)
-  unless_replaced(
-    () => is_at(path, folder),
+  restore.watch_writing(
+    () => restore.is_at(path, folder),
     () => {
       _lock = folder.lock()
       if folder.exists("manifest") { return save(folder, load(folder)) }
@@ -54,21 +55,20 @@ pub fn create(path: Path) {
 // Hands `work` the folder of the index at `path`.
 pub fn reading<R: Owned, E>(path: Path, work: fn(io.Folder) -> R fails E) -> R {
   folder = open_folder(path, () => io.Folder.open_to_read(path))
-  {
-    require_readable(folder)
-    work(folder)
-  } catch e {
-    // An answer is still that of one moment, but missing files aren't the new index's damage.
-    if not is_at(path, folder) { fail Replaced {} }
-    fail e
-  }
+  restore.watch_reading(
+    () => restore.is_at(path, folder),
+    () => {
+      require_readable(folder)
+      work(folder)
+    },
+  )
 }
 
 // Hands `work` the index at `path`, and fails unless that's still there afterwards.
-pub fn writing<R: Owned, E>(path: Path, work: fn(Index) -> R fails E) -> R {
+pub fn writing<R: Owned, E>(path: Path, work: fn(Index) -> R fails E | tree.Disturbed) -> R {
   folder = open_folder(path, () => io.Folder.open_to_edit(path))
-  (segments, incoming) = unless_replaced(
-    () => is_at(path, folder),
+  (segments, incoming) = restore.watch_writing(
+    () => restore.is_at(path, folder),
     () => {
       require_readable(folder)
       make_folders(folder)
@@ -77,38 +77,7 @@ pub fn writing<R: Owned, E>(path: Path, work: fn(Index) -> R fails E) -> R {
   )
 
   index = Index { path, folder, segments, incoming }
-  unless_replaced(() => index.is_in_place(), () => work(index))
-}
-
-// Whether `work` succeeded or failed no longer matters if its index has been replaced.
-fn unless_replaced<R: Owned, E>(
-  is_in_place: fn() -> Bool fails io.Error,
-  work: fn() -> R fails E,
-) -> R {
-  outcome = work() catch e {
-    if not is_in_place() { fail Replaced {} }
-    fail e
-  }
-
-  if not is_in_place() { fail Replaced {} }
-  outcome
-}
-
-fn Index.is_in_place(self) -> Bool {
-  is_same(@folder.stat("segments"), @segments)
-    and is_same(@folder.stat("incoming"), @incoming)
-    and is_at(@path, @folder)
-}
-
-fn is_at(path: Path, folder: io.Folder) -> Bool {
-  // The program's limits deny a link that leads elsewhere than it did at the start.
-  found = io.stat(path) catch io.Error { reason: :denied, .. } { return false }
-  is_same(found, folder)
-}
-
-// No other folder can get the identity of one that's open, even if that has been removed.
-fn is_same(found: io.Stat?, folder: io.Folder) -> Bool {
-  found is some(stat) and folder.stat() is some(own) and stat.is_same_file(own)
+  restore.watch_writing(() => restore.is_in_place(index), () => work(index))
 }
 
 // Every writer begins with this, since some kinds of backup leave out an empty folder.
@@ -119,7 +88,7 @@ fn make_folders(folder: io.Folder) {
 
 fn open_folder(path: Path, open: fn() -> io.Folder fails io.Error) -> io.Folder {
   if not io.exists("{path}/manifest") { fail FolderProblem.not_an_index }
-  open() catch io.Error { reason: :missing, .. } { fail Replaced {} }
+  restore.open_seen(open)
 }
 
 // This has to come before anything is written, since another format may use the folder differently.
@@ -155,12 +124,12 @@ pub fn change<R: Owned, E>(index: Index, make: fn(edit Manifest) -> R fails E) -
   var latest = load(index.folder)
   require_segments(index, latest)
   outcome = make(edit latest)
-  if not index.is_in_place() { fail Replaced {} }
+  restore.require_in_place(index)
   save(index.folder, latest)
 
   // The change is committed, so this mustn't make it look as if it had failed.
   sweep(index, latest) catch e {
-    if index.is_in_place() { Log.line("patents: couldn't remove unused segments: {e}") }
+    if restore.is_in_place(index) { Log.line("patents: couldn't remove unused segments: {e}") }
   }
 
   outcome

@@ -7,7 +7,7 @@ import crc
 import cursor { put_length_prefixed }
 import io
 import leb128
-import ./damage { Damaged, Replaced }
+import ./damage { Damaged }
 
 pub const usual_block_size = 4096
 const buffer_size = 1 << 20
@@ -25,6 +25,9 @@ pub data OpenBlock { entries: List<u8> = [], count: Size = 0, last_key: List<u8>
 // All that a Writer needs to carry on with a file: how much of it is written, and the open block
 // at each height, starting with the leaf.
 pub data Draft { size: Size = 0, open: List<OpenBlock> = [] }
+
+// Something other than a Writer has resized or removed the file that it's writing.
+pub data Disturbed {}
 
 pub type Writer {
   file: io.File,
@@ -86,16 +89,15 @@ fn Writer.close(edit self, height: Size) -> Address {
 }
 
 fn Writer.flush(edit self) {
-  // The file has some other size only if a backup has been copied over it.
   flushed = @draft.size - @buffer.size
-  if @file.size() != flushed { fail Replaced {} }
+  if @file.size() != flushed { fail Disturbed {} }
   @file.write_at(flushed, @buffer)
   @buffer.clear()
 }
 
-// A sync fails if the file has been removed, as it may be to make way for a backup's.
+// A sync fails if the file has been removed.
 fn Writer.sync(self) {
-  @file.sync() catch io.Error { reason: :missing, .. } { fail Replaced {} }
+  @file.sync() catch io.Error { reason: :missing, .. } { fail Disturbed {} }
 }
 
 // Makes the work so far durable, and returns the draft from which another Writer can carry on.

@@ -4,7 +4,7 @@
 // every ticket that was there before it made its own, so no two runs can wait for each other.
 import io
 import uuid
-import ./damage { Replaced }
+import ./restore
 
 const prefix = "waiting-"
 
@@ -21,9 +21,7 @@ pub fn take_turn(folder: io.Folder) -> Turn {
 
   // Runs that came at the same moment may not have seen each other's tickets.
   lock = folder.lock()
-
-  // A restore that removes the tickets loses their order.
-  if not folder.exists(ticket.name) { fail Replaced {} }
+  restore.require_ticket(folder, ticket.name)
   Turn { ticket, lock }
 }
 
