@@ -10,6 +10,7 @@ import ./names {
 }
 import ./restore
 import ./segment { Ids }
+import ./segment_files
 import ./store { Index }
 import ./tree
 import ./waiting
@@ -310,7 +311,7 @@ fn live_places(index: Index, latest: Manifest, ids: [Text]) -> Map<Text, Place> 
 
 // Returns the last document with each of these ids that a segment has, whether it's live or not.
 fn look_up(segments: io.Folder, number: Size, root: tree.Root, ids: [Text]) -> Map<Text, Size> {
-  opened = store.open_tree(segments, number, root)
+  opened = segment_files.open_tree(segments, number, root)
   var known = Ids(opened), found = Map<Text, Size>()
   for id in ids {
     if known.find(id) is some(document) { found[id] = document }

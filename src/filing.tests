@@ -2,6 +2,7 @@
 // part about a merge's output.
 import system { FakeDisk }
 import ./segment { Fields }
+import ./segment_files
 
 with Fs, Disk, FileInfo, FileControl = FakeDisk.new()
 
@@ -27,7 +28,7 @@ test "a batch's segment has the ids that the batch reports" (filed: List<Sample>
   written = write_ids(filed, block_size)
   expect written.ids == filed.map(sample => Text(sample.id))
 
-  opened = store.open_tree(io.Folder.open_to_read("ix/segments"), 1, written.root)
+  opened = segment_files.open_tree(io.Folder.open_to_read("ix/segments"), 1, written.root)
   var stored = Fields(opened, :names)
   for document, id in written.ids { expect stored.read(document) == id }
 }

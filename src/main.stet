@@ -14,17 +14,25 @@ import ./period { Period }
 import ./phrase { Phrase }
 import ./restore { Replaced }
 import ./search
-import ./store { FolderProblem, Index, Snapshot }
+import ./segment_files
+import ./snapshot { Snapshot }
+import ./store { FolderProblem, Index }
 import ./tree
 import ./words
 
 // Only these remove, rename or reopen a file for writing. So a merge writes just to its own output,
 // and its inputs go only by the sweep in `change`.
-claim never uses store.remove_segment except [store.change]
-claim never uses io.Folder.remove except [store.remove_segment, store.open_output, filing.add]
-claim never uses io.Folder.rename except [store.open_output, filing.commit]
-claim never uses io.Folder.open_to_write except [store.open_output]
-claim never uses store.open_output except [merging.take_steps]
+claim never uses segment_files.remove except [store.change]
+
+claim never uses io.Folder.remove except [
+  segment_files.remove,
+  segment_files.open_output,
+  filing.add,
+]
+
+claim never uses io.Folder.rename except [segment_files.open_output, filing.commit]
+claim never uses io.Folder.open_to_write except [segment_files.open_output]
+claim never uses segment_files.open_output except [merging.take_steps]
 
 // Whatever the command, the manifest that it saves gives an id at most one live text, and a
 // withdrawn id none, if those that it loaded did.
@@ -160,10 +168,10 @@ fn run_search(folder: io.Folder, text: Str, options: Search) -> u8 {
 
   // Its passages count words by those rules too.
   claim before passage.passages(_, passed, _, _, _) {
-    every store.snapshot returned searched { passed == searched.manifest.rules }
+    every Snapshot.open returned searched { passed == searched.manifest.rules }
   }
 
-  snapshot = store.snapshot(folder)
+  snapshot = Snapshot.open(folder)
   rules = snapshot.manifest.rules
   sought = Phrase.of(words.list(text, rules)) else fail NoWords {}
   period = period_of(options, snapshot)
@@ -207,7 +215,7 @@ fn why_absent(snapshot: Snapshot, id: Str) -> Text {
 fn run_show(folder: io.Folder, id: Str, options: Show) -> u8 {
   claim never uses files except [files.read]
 
-  snapshot = store.snapshot(folder)
+  snapshot = Snapshot.open(folder)
   place = search.place_of(snapshot, id)
     else return report(nothing_found, "{id} {why_absent(snapshot, id)}")
 
@@ -269,7 +277,7 @@ fn run_check(folder: io.Folder) -> u8 {
 // Reads a whole segment, and says what's wrong with it, if anything is.
 fn flaw_in(folder: io.Folder, number: Size, root: tree.Root) -> Text? {
   {
-    opened = store.open_tree(store.open_segments(folder, number), number, root)
+    opened = segment_files.Reader(folder).open_tree(number, root)
     opened.verify() catch Damaged(damage) { return "{damage.file} is damaged" }
   } catch e {
     return match e {

@@ -7,6 +7,7 @@ import ./names { keeps_dates, keeps_ids }
 import ./policy { Goal }
 import ./restore
 import ./segment
+import ./segment_files
 import ./store { Index }
 import ./tree { Tree }
 
@@ -62,14 +63,14 @@ fn change_merge<E>(index: Index, merge: Merge, make: fn(edit Manifest) fails E) 
 fn advance(index: Index, edit merge: Merge, edit allowance: Allowance) -> Event {
   // The manifest is switched only to an output that has been read back whole.
   claim before Manifest.finish_merge(_, switched) {
-    any store.open_tree(_, number, checked) returned opened {
+    any segment_files.open_tree(_, number, checked) returned opened {
       number == (old merge).output and checked == switched and Tree.verify(opened) returned _
     }
   }
 
   if merge.progress.stage is not :written(_) { take_steps(index, edit merge, edit allowance) }
   :written(root) = merge.progress.stage else return :paused(merge)
-  store.open_tree(index.segments, merge.output, root).verify()
+  segment_files.open_tree(index.segments, merge.output, root).verify()
   change_merge(index, merge, (edit latest) => latest.finish_merge(root))
   :finished(merge)
 }
@@ -82,9 +83,10 @@ fn take_steps(index: Index, edit merge: Merge, edit allowance: Allowance) {
   }
 
   // It writes to its output, and to no other segment.
-  claim before store.open_output(_, number, _) { number == (old merge).output }
+  claim before segment_files.open_output(_, number, _) { number == (old merge).output }
 
-  inputs = Copier(merge, (number, listed) => store.open_tree(index.segments, number, listed.root))
+  inputs =
+    Copier(merge, (number, listed) => segment_files.open_tree(index.segments, number, listed.root))
   var out = segment.Writer(resume_output(index, merge))
   while allowance.steps != 0 and merge.progress.stage is not :written(_) {
     stage = inputs.step(edit out, merge.progress.stage, allowance.step_bytes)
@@ -103,7 +105,7 @@ fn take_steps(index: Index, edit merge: Merge, edit allowance: Allowance) {
 fn resume_output(index: Index, merge: Merge) -> tree.Writer {
   _lock = index.folder.lock()
   restore.require_merge(store.load(index.folder), merge)
-  file = store.open_output(index, merge.output, merge.progress.draft.size)
+  file = segment_files.open_output(index.segments, merge.output, merge.progress.draft.size)
   tree.Writer(file, merge.progress.draft)
 }
 

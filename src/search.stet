@@ -4,7 +4,7 @@ import ./manifest { Place }
 import ./names { Names, is_sound }
 import ./phrase { Match, Phrase }
 import ./segment { Fields, Ids }
-import ./store { Snapshot }
+import ./snapshot { Snapshot }
 
 // A document that has the phrase, and the positions at which the phrase starts in it.
 pub data Hit { id: Text, place: Place, date: Date?, starts: List<Size> }
