@@ -1,6 +1,6 @@
 // Opens indexes that earlier builds wrote. If one of these tests fails, the indexes that users
 // already have would be misread. Either undo the change, or make it a new format, with a new header
-// in manifest.stet. Don't write those in golden/ again.
+// in formats.stet. Don't write those in golden/ again.
 import server/scenarios { read_file_bytes, run_command, write_file }
 import ./commands { add, date_of, found, line, lines_of, ok, refusal }
 import ./main

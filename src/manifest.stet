@@ -2,7 +2,6 @@
 // what their dates are. Segments never change, so saving a new manifest is what commits a change.
 // This module decides what each change does to the manifest, and touches no file.
 import bytes { Bytes }
-import crc
 import ./date { Date }
 import ./date_table { DateTable }
 import ./document_set { DocumentSet }
@@ -114,8 +113,7 @@ pub type Manifest {
     every id in old @withdrawn { @withdrawn.has(id) }
   }
 
-// The rules are saved as the format's number, and any dates after the rest, so earlier builds can
-// still read an index that has no dates.
+// formats.stet saves the rules and the dates apart from the rest.
 pub Manifest is Bytes {
   is_saved = true
   skip rules
@@ -129,6 +127,11 @@ spec fn revives_nothing(before: Manifest, after: Manifest) -> Bool {
 }
 
 pub fn Manifest.new() -> Manifest { Manifest {} }
+
+// Joins the three parts in which a manifest is saved.
+pub fn Manifest.from_parts(take rest: Manifest, rules: Rules, take dates: DateTable) -> Manifest {
+  Manifest { ..rest, rules, dates }
+}
 
 pub fn Manifest.is_live(self, place: Place) -> Bool { is_live_in(@segments, place) }
 
@@ -413,59 +416,4 @@ fn died_since(segments: Map<Size, Segment>, sources: [Place]) -> DocumentSet {
   }
 
   dead
-}
-
-// The number in a manifest's first line covers the segments' layout and the rules for words too.
-// golden.tests fails if they change under it.
-table Format        | number: Str | rules: Rules | has_dates: Bool {
-  as_filed          | "1"         | :as_filed    | false
-  spelled_out       | "2"         | :spelled_out | false
-  dated_as_filed    | "3"         | :as_filed    | true
-  dated_spelled_out | "4"         | :spelled_out | true
-}
-
-fn Manifest.format(self) -> Format {
-  Format.all.first_where(format => format.rules == @rules and format.has_dates != @dates.is_empty())
-    else panic("both rules have a format with dates, and one without")
-}
-
-const header_start = "patents index "
-
-fn Format.header(self) -> Text { "{header_start}{@number}\n" }
-
-// Formats share layouts, so damage to the number could have an index read by the wrong rules. From
-// format 2 on, the checksum covers the header, so that no body has the same one in two formats.
-fn Format.checksum(self, body: [u8]) -> u32 {
-  crc.crc32c(if self is :as_filed { 0 } else { crc.crc32c(0, @header()) }, body)
-}
-
-// Returns the format's number, if the first line has one that this program doesn't know.
-pub fn unknown_format(saved: [u8]) -> Text? {
-  number = try saved.cut('\n').0.strip_prefix(header_start)
-  if number.is_empty() or not number.all(byte => byte.is_digit()) { return none }
-  if Format.all.any(format => number == format.number) { none } else { number.utf8_lossy() }
-}
-
-pub fn Manifest.encode(self) -> List<u8> {
-  format = @format()
-  var body = bytes.encode(self)
-  if format.has_dates { bytes.encode_to(@dates, edit body) }
-  concat([format.header(), format.checksum(body).le_bytes(), body])
-}
-
-// Returns none if the bytes are damaged.
-pub fn decode(saved: [u8]) -> Manifest? {
-  format = try Format.all.first_where(format => saved.starts_with(format.header()))
-  rest = saved[format.header().size..]
-  if try rest.le32(0) != format.checksum(rest[4..]) { return none }
-
-  var at = 4
-  undated = try bytes.try_decode_at<Manifest>(rest, edit at)
-  dates = if format.has_dates {
-    try bytes.try_decode_at<DateTable>(rest, edit at)
-  } else {
-    DateTable()
-  }
-
-  if at == rest.size { Manifest { ..undated, rules: format.rules, dates } } else { none }
 }

@@ -1,3 +1,5 @@
+import ./formats { decode, encode }
+
 const root = tree.Root { address: tree.Address { at: 0, size: 100, checksum: 0 }, height: 0 }
 
 fn Manifest.live_in(self, segment: Size) -> List<Int> {
@@ -17,7 +19,7 @@ test "only the latest text of each id is live" {
 }
 
 test "a manifest reads back, unless a byte is changed or missing" {
-  var saved = amended().encode()
+  var saved = encode(amended())
   expect decode(saved) == amended()
   at = each(0..saved.size)
   expect decode(saved[..at]) is none
@@ -33,7 +35,7 @@ test "a merge leaves out the dead, and keeps up with changes made while it runs"
 
   manifest.withdraw(["b"], [Place { segment: 1, document: 1 }])
   manifest.add_batch(root, ["a"], [Place { segment: 2, document: 2 }])
-  expect decode(manifest.encode()) == manifest
+  expect decode(encode(manifest)) == manifest
   manifest.finish_merge(root)
   expect manifest.segments.keys().sorted() == [3, 4]
   expect manifest.live_in(3) == [1] and manifest.live_in(4) == [0]
@@ -56,9 +58,9 @@ test "a manifest keeps its rules and dates, and no damage to its first line give
 ) {
   var manifest = Manifest { rules }
   manifest.add_batch(root, ids, [], dates)
-  intact = manifest.encode()
+  intact = encode(manifest)
   expect decode(intact) == manifest
-  for at in 0..manifest.format().header().size {
+  for at in 0..=intact.find_or_end('\n') {
     for byte in 0..=255 {
       var damaged = copy intact
       damaged[at] = u8(byte)
@@ -90,14 +92,14 @@ test "a manifest has one of the formats with dates just while it holds some" {
   var manifest = Manifest { rules }
   manifest.withdraw(["gone"], [])
   manifest.add_batch(root, ["a", "b", "gone"], [], [none, none, in_year(2001)])
-  expect manifest.encode().starts_with("patents index {undated}\n")
+  expect encode(manifest).starts_with("patents index {undated}\n")
 
   place = Place { segment: 1, document: 1 }
   manifest.date_text(place, in_year(2002))
-  expect manifest.encode().starts_with("patents index {dated}\n")
+  expect encode(manifest).starts_with("patents index {dated}\n")
 
   manifest.begin_merge([1])
   manifest.withdraw(["b"], [place])
   manifest.finish_merge(root)
-  expect manifest.encode().starts_with("patents index {undated}\n")
+  expect encode(manifest).starts_with("patents index {undated}\n")
 }

@@ -15,6 +15,7 @@
 import file_trees
 import io
 import ./damage { Damaged }
+import ./formats
 import ./manifest { Manifest }
 import ./restore
 import ./segment_files
@@ -99,17 +100,17 @@ fn require_readable(folder: io.Folder) {
 }
 
 fn require_known_format(saved: [u8]) {
-  if manifest.unknown_format(saved) is some(number) { fail FolderProblem.unknown_format(number) }
+  if formats.unknown_format(saved) is some(number) { fail FolderProblem.unknown_format(number) }
 }
 
 pub fn load(folder: io.Folder) -> Manifest {
   file = folder.open("manifest")
   saved = file.read_all()
   require_known_format(saved)
-  manifest.decode(saved) else fail Damaged { file: file.name }
+  formats.decode(saved) else fail Damaged { file: file.name }
 }
 
-fn save(folder: io.Folder, latest: Manifest) { folder.save("manifest", latest.encode()) }
+fn save(folder: io.Folder, latest: Manifest) { folder.save("manifest", formats.encode(latest)) }
 
 // Commits what `make` does to the latest manifest, or nothing if it fails.
 pub fn change<R: Owned, E>(index: Index, make: fn(edit Manifest) -> R fails E) -> R {

@@ -96,7 +96,7 @@ fn fingerprint(rules: Rules, first: u32, end: u32) -> u32 {
 
 // Saved segments hold these spellings, and positions that count these words. So if this fails, even
 // because the toolchain has newer Unicode tables, existing indexes would miss some phrases and mark
-// the wrong words of others. The numbers may only change with the header in manifest.stet.
+// the wrong words of others. The numbers may only change with the header in formats.stet.
 test "every character is split and spelled as format 1 has it" {
   set_time_limit(120s)
   expect fingerprint(:as_filed, 0, 0x80) == 2129751702
