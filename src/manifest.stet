@@ -147,7 +147,7 @@ pub fn Manifest.add_batch(
   root: tree.Root,
   ids: [Text],
   replaced: [Place],
-  dates: [Date?] = [],
+  dates: [Date?],
 ) {
   // Of the batch's texts for an id, just the last is live, and none if the id was withdrawn.
   claim every document in 0..ids.size {

@@ -8,8 +8,8 @@ fn Manifest.live_in(self, segment: Size) -> List<Int> {
 
 fn amended() -> Manifest {
   var manifest = Manifest()
-  manifest.add_batch(root, ["a", "b"], [])
-  manifest.add_batch(root, ["a", "c", "a"], [Place { segment: 1, document: 0 }])
+  manifest.add_batch(root, ["a", "b"], [], [none, none])
+  manifest.add_batch(root, ["a", "c", "a"], [Place { segment: 1, document: 0 }], [none, none, none])
   manifest
 }
 
@@ -34,7 +34,7 @@ test "a merge leaves out the dead, and keeps up with changes made while it runs"
     == [(1, 1), (2, 1), (2, 2)]
 
   manifest.withdraw(["b"], [Place { segment: 1, document: 1 }])
-  manifest.add_batch(root, ["a"], [Place { segment: 2, document: 2 }])
+  manifest.add_batch(root, ["a"], [Place { segment: 2, document: 2 }], [none])
   expect decode(encode(manifest)) == manifest
   manifest.finish_merge(root)
   expect manifest.segments.keys().sorted() == [3, 4]
@@ -43,7 +43,7 @@ test "a merge leaves out the dead, and keeps up with changes made while it runs"
 
 test "a merge of nothing but dead documents leaves no segment" {
   var manifest = Manifest()
-  manifest.add_batch(root, ["a"], [])
+  manifest.add_batch(root, ["a"], [], [none])
   manifest.withdraw(["a"], [Place { segment: 1, document: 0 }])
   manifest.begin_merge([1])
   expect manifest.needs_file(1) and manifest.needs_file(2)
