@@ -234,7 +234,7 @@ A text is *live* until it's replaced or withdrawn. Most of the proofs are about 
 records what's live. They can't see inside a file. So it's only tested that a manifest reads back as
 it was saved, that a batch or a merge writes the right ids, texts and words to its segment, and that
 those are found there again. Each proof is also about one run of the program. That runs take turns,
-the order of waiting batches, and what a crash leaves, are only tested. src/names.stet has the exact
+the order of waiting batches, and what a crash leaves, are only tested. src/specs.stet has the exact
 assumptions about ids.
 
 **Batches and withdrawals**

@@ -4,13 +4,13 @@ import json { Json }
 import ./batch { Batch, Builder, Document, Id }
 import ./date { Date }
 import ./manifest { Manifest, Place }
-import ./names {
-  Names, are_live_texts, finds_live_texts, is_sound, is_text_of, lookups_agree, takes_batch,
-  takes_dates, withdraws,
-}
 import ./restore
 import ./segment { Ids }
 import ./segment_files
+import ./specs {
+  Names, are_live_texts, finds_live_texts, is_sound, is_text_of, lookups_agree, takes_batch,
+  takes_dates, withdraws,
+}
 import ./store { Index }
 import ./tree
 import ./waiting

@@ -1,4 +1,4 @@
-// Tests what the proofs about ids take on trust (`files_agree` in names.stet). copier.tests has the
+// Tests what the proofs about ids take on trust (`files_agree` in specs.stet). copier.tests has the
 // part about a merge's output.
 import system { FakeDisk }
 import ./segment { Fields }

@@ -8,7 +8,6 @@ import ./damage { Damaged }
 import ./date { Date }
 import ./filing { BadLine, UnknownId }
 import ./merging { Abandoned, Allowance, describe, describe_progress }
-import ./names { stays_sound }
 import ./passage
 import ./period { Period }
 import ./phrase { Phrase }
@@ -16,6 +15,7 @@ import ./restore { Replaced }
 import ./search
 import ./segment_files
 import ./snapshot { Snapshot }
+import ./specs { stays_sound }
 import ./store { FolderProblem, Index }
 import ./tree
 import ./words

@@ -5,7 +5,7 @@ import bytes { Bytes }
 import ./date { Date }
 import ./date_table { DateTable }
 import ./document_set { DocumentSet }
-import ./names {
+import ./specs {
   Names, are_live_texts, copies_ids, is_sound, keeps_dates, keeps_ids, takes_batch, withdraws,
 }
 import ./tree

@@ -3,11 +3,11 @@
 import ./copier { Copier }
 import ./damage { Damaged }
 import ./manifest { Manifest, Merge, Progress }
-import ./names { keeps_dates, keeps_ids }
 import ./policy { Goal }
 import ./restore
 import ./segment
 import ./segment_files
+import ./specs { keeps_dates, keeps_ids }
 import ./store { Index }
 import ./tree { Tree }
 

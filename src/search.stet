@@ -1,10 +1,10 @@
 // Finds a phrase in the whole index.
 import ./date { Date }
 import ./manifest { Place }
-import ./names { Names, is_sound }
 import ./phrase { Match, Phrase }
 import ./segment { Fields, Ids }
 import ./snapshot { Snapshot }
+import ./specs { Names, is_sound }
 
 // A document that has the phrase, and the positions at which the phrase starts in it.
 pub data Hit { id: Text, place: Place, date: Date?, starts: List<Size> }

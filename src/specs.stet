@@ -1,4 +1,5 @@
-// The rules about ids, as words for claims. Nothing here is compiled.
+// The spec functions that several modules' claims share. They say what a sound manifest is, and
+// what batches, withdrawals and merges do to ids, texts, dates and statuses. None is compiled.
 //
 // A manifest knows texts only by their places. Which id a text has is in its segment's file, which
 // a proof can't see. So a claim about ids is made for every `Names` that agrees with the files. One
@@ -9,7 +10,7 @@ import ./filing { Status }
 import ./manifest { Manifest, Merge, Place, Segment, comes_again, is_live_in, sources_of }
 import ./store
 
-// The ids of each segment's documents, in order.
+// The ids of each segment's documents, in order, as its `names` section has them.
 pub spec data Names { by_segment: SpecMap<Size, List<Text>> }
 
 pub spec fn Names.ids_in(self, segment: Size) -> [Text] { @by_segment.get(segment) else [] }
