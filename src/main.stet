@@ -4,20 +4,20 @@
 import cli
 import io
 import system
+import ./check
 import ./damage { Damaged }
 import ./date { Date }
 import ./filing { BadLine, UnknownId }
 import ./merging { Abandoned, Allowance, describe, describe_progress }
 import ./passage
-import ./period { Period }
+import ./period { NoPriorDate, Period }
 import ./phrase { Phrase }
 import ./restore { Replaced }
-import ./search
+import ./search { Absence }
 import ./segment_files
 import ./snapshot { Snapshot }
 import ./specs { stays_sound }
 import ./store { FolderProblem, Index }
-import ./tree
 import ./words
 
 // Only these remove, rename or reopen a file for writing. So a merge writes just to its own output,
@@ -125,9 +125,6 @@ data NoWords {}
 
 type NotUtf8 = phrase | id
 
-// The document that `--prior-to` names has no date to go by.
-data NoPriorDate { id: Text, reason: Text }
-
 const nothing_found: u8 = 1
 const trouble: u8 = 2
 
@@ -174,12 +171,13 @@ fn run_search(folder: io.Folder, text: Str, options: Search) -> u8 {
   snapshot = Snapshot.open(folder)
   rules = snapshot.manifest.rules
   sought = Phrase.of(words.list(text, rules)) else fail NoWords {}
-  period = period_of(options, snapshot)
+  period = Period.resolve(snapshot, options.since, options.before, options.prior_to)
+  has_dates = options.has_dates()
   var hits = search.hits(snapshot, sought)
-  if period is some(wanted) { hits = wanted.select(hits) }
+  if has_dates { hits = period.select(hits) }
   io.with_stdout(
     print => for hit in hits.first_items(options.limit else hits.size) {
-      label = if period is none { hit.id } else { "{hit.id}\t{date_column(hit.date)}" }
+      label = if has_dates { "{hit.id}\t{date_column(hit.date)}" } else { hit.id }
       if options.count {
         print("{label}\t{hit.starts.size}\n")
         continue
@@ -195,21 +193,8 @@ fn run_search(folder: io.Folder, text: Str, options: Search) -> u8 {
   if hits.is_empty() { nothing_found } else { 0 }
 }
 
-// Returns none for a search without dates.
-fn period_of(options: Search, snapshot: Snapshot) -> Period? {
-  before = options.before + options.prior_to.map(id => prior_date(snapshot, id))
-  if before.is_empty() and options.since.is_empty() and not options.by_date { return none }
-  Period { since: options.since, before }
-}
-
-fn prior_date(snapshot: Snapshot, id: Str) -> Date {
-  place = search.place_of(snapshot, id)
-    else fail NoPriorDate { id, reason: why_absent(snapshot, id) }
-  snapshot.manifest.dates.get(place) else fail NoPriorDate { id, reason: "is undated" }
-}
-
-fn why_absent(snapshot: Snapshot, id: Str) -> Text {
-  if snapshot.manifest.withdrawn.has(id) { "was withdrawn" } else { "was never filed" }
+fn Search.has_dates(self) -> Bool {
+  @by_date or not (@before.is_empty() and @since.is_empty() and @prior_to.is_empty())
 }
 
 fn run_show(folder: io.Folder, id: Str, options: Show) -> u8 {
@@ -217,7 +202,7 @@ fn run_show(folder: io.Folder, id: Str, options: Show) -> u8 {
 
   snapshot = Snapshot.open(folder)
   place = search.place_of(snapshot, id)
-    else return report(nothing_found, "{id} {why_absent(snapshot, id)}")
+    else return report(nothing_found, "{id} {describe_absence(search.why_absent(snapshot, id))}")
 
   shown = if options.date {
     "{date_column(snapshot.manifest.dates.get(place))}\n"
@@ -227,6 +212,11 @@ fn run_show(folder: io.Folder, id: Str, options: Show) -> u8 {
 
   io.with_stdout(print => print(shown))
   0
+}
+
+table describe_absence(absence: Absence) -> Str {
+  :withdrawn   => "was withdrawn"
+  :never_filed => "was never filed"
 }
 
 fn date_column(date: Date?) -> Text {
@@ -261,32 +251,15 @@ fn run_status(folder: io.Folder) {
 fn run_check(folder: io.Folder) -> u8 {
   claim never uses files except [files.read]
 
-  // A merge may replace segments meanwhile. Then its inputs no longer matter, and its output does.
-  var exit_code: u8 = 0, checked = Set<Size>()
-  loop {
-    unchecked = store.load(folder).segments.filter((number, _) => not checked.has(number))
-    if unchecked.is_empty() { return exit_code }
-    for number, listed in unchecked {
-      checked.add(number)
-      flaw = flaw_in(folder, number, listed.root) else continue
-      if store.load(folder).segments.has(number) { exit_code = report(trouble, flaw) }
-    }
-  }
-}
+  is_intact = check.run(folder, flaw => {
+    _ = report(trouble, match flaw {
+      :damaged(file) => "{file} is damaged"
+      :missing(file) => "{file} is damaged or missing"
+      :unreadable(error) => error.unquoted()
+    })
+  })
 
-// Reads a whole segment, and says what's wrong with it, if anything is.
-fn flaw_in(folder: io.Folder, number: Size, root: tree.Root) -> Text? {
-  {
-    opened = segment_files.Reader(folder).open_tree(number, root)
-    opened.verify() catch Damaged(damage) { return "{damage.file} is damaged" }
-  } catch e {
-    return match e {
-      Damaged(missing) => "{missing.file} is damaged or missing"
-      io.Error(error) => error.unquoted()
-    }
-  }
-
-  none
+  if is_intact { 0 } else { trouble }
 }
 
 fn report(exit_code: u8, message: Str) -> u8 {
@@ -331,7 +304,8 @@ pub fn main() -> u8 {
       Replaced(_) =>
         "{name}: the index was replaced while this command ran, and the new one wasn't changed"
       UnknownId(unknown) => "{unknown.id} was never filed. Nothing was withdrawn"
-      NoPriorDate(prior) => "--prior-to: {prior.id} {prior.reason}"
+      NoPriorDate(:undated(id)) => "--prior-to: {id} is undated"
+      NoPriorDate(:absent(id, absence)) => "--prior-to: {id} {describe_absence(absence)}"
       NoWords(_) => "the phrase has no words in it"
       NotUtf8(:phrase) => "the phrase isn't UTF-8"
       NotUtf8(:id) => "an id isn't UTF-8"

@@ -1,9 +1,29 @@
 // Narrows a search to the documents that were filed in a period.
 import ./date { Date }
-import ./search { Hit }
+import ./search { Absence, Hit }
+import ./snapshot { Snapshot }
 
 // The days that are on or after each of `since`, and earlier than each of `before`.
 pub data Period { since: List<Date>, before: List<Date> }
+
+// The document that a period should end at has no date to go by.
+pub type NoPriorDate = undated(id: Text) | absent(id: Text, Absence)
+
+// Returns the period that also ends before the date of each document in `prior_to`.
+pub fn Period.resolve(
+  snapshot: Snapshot,
+  since: [Date],
+  before: [Date],
+  prior_to: [Text],
+) -> Period {
+  Period { since, before: before + prior_to.map(id => prior_date(snapshot, id)) }
+}
+
+fn prior_date(snapshot: Snapshot, id: Str) -> Date {
+  place =
+    search.place_of(snapshot, id) else fail NoPriorDate.absent(id, search.why_absent(snapshot, id))
+  snapshot.manifest.dates.get(place) else fail NoPriorDate.undated(id)
+}
 
 // An undated document might be prior art, so it's never ruled out.
 fn Period.admits(self, date: Date?) -> Bool {

@@ -1,4 +1,4 @@
-// Finds a phrase in the whole index.
+// Finds a phrase, or a document, in the whole index.
 import ./date { Date }
 import ./manifest { Place }
 import ./phrase { Match, Phrase }
@@ -118,4 +118,11 @@ pub fn place_of(snapshot: Snapshot, id: Str) -> Place? {
   }
 
   none
+}
+
+pub type Absence = withdrawn | never_filed
+
+// Says why `place_of` found no text for an id.
+pub fn why_absent(snapshot: Snapshot, id: Str) -> Absence {
+  if snapshot.manifest.withdrawn.has(id) { :withdrawn } else { :never_filed }
 }
