@@ -1,7 +1,7 @@
 // Phrases and ids on the command line, which can hold any bytes.
 import system
 import server/scenarios { CommandResult, run_command }
-import ./batch { Id }
+import ./builder { Id }
 import ./commands { add, found, line, ok, refusal, with_index }
 
 fn add_filings() {

@@ -3,7 +3,7 @@ import io
 import json
 import tasks
 import server/scenarios { CommandResult, HostProcess, read_file_bytes, run_command, start_command }
-import ./batch { Document }
+import ./builder { Document }
 import ./main
 
 pub fn with_index(scene: fn()) {

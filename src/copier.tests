@@ -1,6 +1,6 @@
 import io
 import system { FakeDisk }
-import ./batch { Builder, Document }
+import ./builder { Builder, Document }
 import ./document_set { DocumentSet }
 import ./manifest { Progress }
 import ./samples { Word, text_of }

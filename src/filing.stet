@@ -1,7 +1,7 @@
 // Changes which documents the index has.
 import io
 import json { Json }
-import ./batch { Batch, Builder, Document, Id }
+import ./builder { Built, Builder, Document, Id }
 import ./date { Date }
 import ./manifest { Manifest, Place }
 import ./restore
@@ -25,8 +25,8 @@ data Line { id: Id, text: Text?, date: Date?, status: Status? }
 Line is Json { null_is_none = false }
 
 // What a batch's lines came to: a segment of their texts, and the last date and status for each id.
-data Filed {
-  texts: Batch,
+data Batch {
+  texts: Built,
   dates: Map<Text, Date>,
   statuses: Map<Text, Status>,
   textless_lines: List<TextlessLine>,
@@ -66,7 +66,7 @@ pub fn add(index: Index, take input: io.Reader) -> Added {
   added
 }
 
-fn write_batch(incoming: io.Folder, rules: Rules, take input: io.Reader) -> Filed {
+fn write_batch(incoming: io.Folder, rules: Rules, take input: io.Reader) -> Batch {
   // Writing over a leftover could reach a live segment, if a power cut left that under both names.
   // So the only file that's opened for writing is one that this call has made.
   claim never uses files except [
@@ -102,14 +102,14 @@ fn write_batch(incoming: io.Folder, rules: Rules, take input: io.Reader) -> File
     }
   })
 
-  Filed { texts: builder.finish(), dates, statuses, textless_lines }
+  Batch { texts: builder.finish(), dates, statuses, textless_lines }
 }
 
-fn commit(index: Index, filed: Filed, rules: Rules) -> Added {
+fn commit(index: Index, batch: Batch, rules: Rules) -> Added {
   claim if succeeds
-      and not (filed.texts.ids.is_empty()
-        and filed.dates.is_empty()
-        and filed.statuses.is_empty()) {
+      and not (batch.texts.ids.is_empty()
+        and batch.dates.is_empty()
+        and batch.statuses.is_empty()) {
     store.save returned _
   }
 
@@ -120,9 +120,9 @@ fn commit(index: Index, filed: Filed, rules: Rules) -> Added {
     last store.load returned loaded and every names: Names {
       if lookups_agree(names)
           and is_sound(loaded, names)
-          and names.ids_in(loaded.next_number) == filed.texts.ids {
-        takes_batch(loaded, saved, names, filed.texts.ids, filed.statuses)
-          and takes_dates(loaded, saved, names, filed.dates)
+          and names.ids_in(loaded.next_number) == batch.texts.ids {
+        takes_batch(loaded, saved, names, batch.texts.ids, batch.statuses)
+          and takes_dates(loaded, saved, names, batch.dates)
       }
     }
   }
@@ -131,29 +131,29 @@ fn commit(index: Index, filed: Filed, rules: Rules) -> Added {
   claim before store.save(_, saved) {
     last store.load returned loaded and every id in saved.withdrawn {
       loaded.withdrawn.has(id)
-        or (filed.statuses.has(id) and filed.statuses.get(id) is not some(:active))
+        or (batch.statuses.has(id) and batch.statuses.get(id) is not some(:active))
     }
   }
 
-  written = filed.texts
+  written = batch.texts
   if written.ids.is_empty() {
     index.incoming.remove(staged)
-    if filed.dates.is_empty() and filed.statuses.is_empty() { return Added {} }
+    if batch.dates.is_empty() and batch.statuses.is_empty() { return Added {} }
   }
 
   store.change(index, (edit latest) => {
     restore.require_rules(latest, rules)
-    ids = sorted_once_each(written.ids + filed.dates.keys() + filed.statuses.keys())
+    ids = sorted_once_each(written.ids + batch.dates.keys() + batch.statuses.keys())
     var places = live_places(index, latest, ids)
-    require_filed(filed, id => places.has(id) or latest.withdrawn.has(id))
-    left_out = filed.too_late_for(latest.withdrawn)
+    require_filed(batch, id => places.has(id) or latest.withdrawn.has(id))
+    left_out = batch.too_late_for(latest.withdrawn)
 
     // Withdrawals come first, so that their ids' texts and dates in this batch are dead on arrival.
-    withdrawn = take_out(edit latest, edit places, ids, filed.statuses)
-    latest.set_dates(places, filed.dates)
+    withdrawn = take_out(edit latest, edit places, ids, batch.statuses)
+    latest.set_dates(places, batch.dates)
     if not written.ids.is_empty() {
       replaced = written.ids.filter_map(id => places.get(id))
-      dates = written.ids.map(id => filed.dates.get(id) else latest.dates.get(try places.get(id)))
+      dates = written.ids.map(id => batch.dates.get(id) else latest.dates.get(try places.get(id)))
       restore.require_staged(index.incoming, staged, written.root)
       index.incoming.rename(staged, "{latest.next_number}", into: index.segments)
       latest.add_batch(written.root, written.ids, replaced, dates)
@@ -212,7 +212,7 @@ fn take_out(
 }
 
 // Returns those of the withdrawn ids that the batch gives a text or a date, or calls active.
-fn Filed.too_late_for(self, withdrawn: Set<Text>) -> List<Text> {
+fn Batch.too_late_for(self, withdrawn: Set<Text>) -> List<Text> {
   late_texts = @texts.ids.filter(id => withdrawn.has(id))
   late_dates = @dates.filter((id, _) => withdrawn.has(id))
   late_statuses = @statuses.filter((id, status) => status is :active and withdrawn.has(id))
@@ -220,11 +220,11 @@ fn Filed.too_late_for(self, withdrawn: Set<Text>) -> List<Text> {
 }
 
 // Fails at the first line with no text whose id is neither in the index nor on an earlier line.
-fn require_filed(filed: Filed, is_in_index: fn(Str) -> Bool) {
+fn require_filed(batch: Batch, is_in_index: fn(Str) -> Bool) {
   var earlier = Set<Text>(), texts_seen: Size = 0
-  for line in filed.textless_lines {
+  for line in batch.textless_lines {
     if is_in_index(line.id) { continue }
-    earlier.extend(filed.texts.ids[texts_seen..line.texts_before])
+    earlier.extend(batch.texts.ids[texts_seen..line.texts_before])
     texts_seen = line.texts_before
     if not earlier.has(line.id) {
       fail BadLine { number: line.number, problem: "{line.id} was never filed, so it needs a text" }

@@ -16,7 +16,7 @@ table Sample | id: Str {
   han        | "特許"
 }
 
-fn write_ids(filed: [Sample], block_size: u8) -> Batch {
+fn write_ids(filed: [Sample], block_size: u8) -> Built {
   io.make_folders("ix/segments")
   file = io.open_to_write("ix/segments/1")
   var builder = Builder(tree.Writer(file, block_size: block_size % 64), :spelled_out)

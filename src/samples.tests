@@ -1,6 +1,6 @@
 // Documents for generated tests. They have few words, so that phrases often match.
 import io
-import ./batch { Builder, Document }
+import ./builder { Builder, Document }
 import ./tree { Tree }
 
 // One word begins another, which tests the order of a segment's keys.

@@ -1,4 +1,4 @@
-// Turns a batch of documents into a segment. Texts go to the file as they arrive, and the postings
+// Turns a batch's texts into a segment. They go to the file as they arrive, and the postings
 // are kept in memory until the end.
 import json { Json }
 import ./inverter { Inverted, Inverter }
@@ -19,7 +19,7 @@ pub Document is Json
 pub type Builder { writer: segment.Writer, inverter: Inverter, pub readonly ids: List<Text> = [] }
 
 // A durable segment, and the id of each of its documents. An id may be there more than once.
-pub data Batch { root: tree.Root, ids: List<Text> }
+pub data Built { root: tree.Root, ids: List<Text> }
 
 pub fn Builder.new(take tree: tree.Writer, rules: Rules) -> Builder {
   Builder { writer: segment.Writer(tree), inverter: Inverter(rules) }
@@ -33,7 +33,7 @@ pub fn Builder.add(edit self, take document: Document) {
   @inverter.add(number, text)
 }
 
-pub fn Builder.finish(take self) -> Batch {
+pub fn Builder.finish(take self) -> Built {
   for number, id in @ids { @writer.add_field(:names, number, id) }
   for id, number in last_documents(@ids) { @writer.add_id(id, number) }
 
@@ -48,7 +48,7 @@ pub fn Builder.finish(take self) -> Batch {
   }
 
   root = @writer.tree.finish()
-  Batch { root, ids: @ids }
+  Built { root, ids: @ids }
 }
 
 // Returns the last document that has each id, in order of id.
