@@ -4,10 +4,11 @@
 import cli
 import io
 import system
+import ./batch { BadLine }
 import ./check
 import ./damage { Damaged }
 import ./date { Date }
-import ./filing { BadLine, UnknownId }
+import ./filing { UnknownId }
 import ./merging { Abandoned, Allowance, describe, describe_progress }
 import ./passage
 import ./period { NoPriorDate, Period }

@@ -1,8 +1,7 @@
 // Changes which documents the index has.
 import io
-import json { Json }
-import ./builder { Built, Builder, Document, Id }
-import ./date { Date }
+import ./batch { Batch, Status }
+import ./builder { Builder }
 import ./manifest { Manifest, Place }
 import ./restore
 import ./segment { Ids }
@@ -18,24 +17,6 @@ import ./words { Rules }
 
 // The name in incoming/ of the segment that's being written.
 const staged = "batch"
-
-pub type Status = active | withdrawn
-
-data Line { id: Id, text: Text?, date: Date?, status: Status? }
-Line is Json { null_is_none = false }
-
-// What a batch's lines came to: a segment of their texts, and the last date and status for each id.
-data Batch {
-  texts: Built,
-  dates: Map<Text, Date>,
-  statuses: Map<Text, Status>,
-  textless_lines: List<TextlessLine>,
-}
-
-// A line that has only a date or a status, and how many of the batch's texts came before it.
-data TextlessLine { number: Int, id: Text, texts_before: Size }
-
-pub data BadLine { number: Int, problem: Text }
 
 pub data UnknownId { id: Text }
 
@@ -54,7 +35,7 @@ pub fn add(index: Index, take input: io.Reader) -> Added {
     // segments/ may be new. A sync can be slow, so the batch takes its place in line first.
     index.folder.sync()
     rules = store.load(index.folder).rules
-    commit(index, write_batch(index.incoming, rules, input), rules)
+    commit(index, write_batch(index.incoming, rules, input))
   } catch e {
     // The first failure is the one to report. The next batch retries.
     index.incoming.remove(staged) catch _ {}
@@ -79,33 +60,10 @@ fn write_batch(incoming: io.Folder, rules: Rules, take input: io.Reader) -> Batc
   ]
 
   incoming.remove(staged, durable: false)
-  file = restore.create_staged(incoming, staged)
-  var builder = Builder(tree.Writer(file), rules), number = 0
-  var dates = Map<Text, Date>(), statuses = Map<Text, Status>()
-  var textless_lines = List<TextlessLine>()
-  input.each_line(line => {
-    number += 1
-    if line.trim().is_empty() { return }
-    Line { id, text, date, status } = json.decode_strict<Line>(line) catch e {
-      fail BadLine { number, problem: "{e}" }
-    }
-
-    if date is some(given) { dates[id] = given }
-    if status is some(given) { statuses[id] = given }
-    match take text {
-      some(given) => builder.add(Document { id, text: given })
-      none if date is none and status is none => fail BadLine {
-        number,
-        problem: `"text": is needed`,
-      }
-      none => textless_lines.push(TextlessLine { number, id, texts_before: builder.ids.size })
-    }
-  })
-
-  Batch { texts: builder.finish(), dates, statuses, textless_lines }
+  Batch.read(input, restore.create_staged(incoming, staged), rules)
 }
 
-fn commit(index: Index, batch: Batch, rules: Rules) -> Added {
+fn commit(index: Index, batch: Batch) -> Added {
   claim if succeeds
       and not (batch.texts.ids.is_empty()
         and batch.dates.is_empty()
@@ -136,22 +94,19 @@ fn commit(index: Index, batch: Batch, rules: Rules) -> Added {
   }
 
   written = batch.texts
-  if written.ids.is_empty() {
-    index.incoming.remove(staged)
-    if batch.dates.is_empty() and batch.statuses.is_empty() { return Added {} }
-  }
-
+  if not batch.has_texts() { index.incoming.remove(staged) }
+  if batch.is_empty() { return Added {} }
   store.change(index, (edit latest) => {
-    restore.require_rules(latest, rules)
-    ids = sorted_once_each(written.ids + batch.dates.keys() + batch.statuses.keys())
+    restore.require_rules(latest, batch.rules)
+    ids = batch.ids()
     var places = live_places(index, latest, ids)
-    require_filed(batch, id => places.has(id) or latest.withdrawn.has(id))
+    batch.require_filed(id => places.has(id) or latest.withdrawn.has(id))
     left_out = batch.too_late_for(latest.withdrawn)
 
     // Withdrawals come first, so that their ids' texts and dates in this batch are dead on arrival.
     withdrawn = take_out(edit latest, edit places, ids, batch.statuses)
     latest.set_dates(places, batch.dates)
-    if not written.ids.is_empty() {
+    if batch.has_texts() {
       replaced = written.ids.filter_map(id => places.get(id))
       dates = written.ids.map(id => batch.dates.get(id) else latest.dates.get(try places.get(id)))
       restore.require_staged(index.incoming, staged, written.root)
@@ -209,35 +164,6 @@ fn take_out(
   }
 
   taken_out.size
-}
-
-// Returns those of the withdrawn ids that the batch gives a text or a date, or calls active.
-fn Batch.too_late_for(self, withdrawn: Set<Text>) -> List<Text> {
-  late_texts = @texts.ids.filter(id => withdrawn.has(id))
-  late_dates = @dates.filter((id, _) => withdrawn.has(id))
-  late_statuses = @statuses.filter((id, status) => status is :active and withdrawn.has(id))
-  sorted_once_each(late_texts + late_dates.keys() + late_statuses.keys())
-}
-
-// Fails at the first line with no text whose id is neither in the index nor on an earlier line.
-fn require_filed(batch: Batch, is_in_index: fn(Str) -> Bool) {
-  var earlier = Set<Text>(), texts_seen: Size = 0
-  for line in batch.textless_lines {
-    if is_in_index(line.id) { continue }
-    earlier.extend(batch.texts.ids[texts_seen..line.texts_before])
-    texts_seen = line.texts_before
-    if not earlier.has(line.id) {
-      fail BadLine { number: line.number, problem: "{line.id} was never filed, so it needs a text" }
-    }
-  }
-}
-
-fn sorted_once_each(take ids: List<Text>) -> List<Text> {
-  claim result.is_sorted() and every id: Text { result.has(id) == (old ids).has(id) }
-
-  ids.sort()
-  ids.dedup()
-  ids
 }
 
 // Withdraws all of the documents, or none. An id that was never filed is refused, since it's most

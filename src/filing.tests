@@ -16,11 +16,14 @@ table Sample | id: Str {
   han        | "特許"
 }
 
-fn write_ids(filed: [Sample], block_size: u8) -> Built {
+fn write_ids(filed: [Sample], block_size: u8) -> builder.Built {
   io.make_folders("ix/segments")
   file = io.open_to_write("ix/segments/1")
   var builder = Builder(tree.Writer(file, block_size: block_size % 64), :spelled_out)
-  for sample in filed { builder.add(Document { id: sample.id, text: "US1 us2" }) }
+  for sample in filed {
+    builder.add(builder.Document { id: sample.id, text: "US1 us2" })
+  }
+
   builder.finish()
 }
 

@@ -5,8 +5,9 @@
 // a proof can't see. So a claim about ids is made for every `Names` that agrees with the files. One
 // `Names` does for an index's whole life, since a listed segment never changes and its number is
 // never used again.
+import ./batch { Status }
 import ./date { Date }
-import ./filing { Status }
+import ./filing
 import ./manifest { Manifest, Merge, Place, Segment, comes_again, is_live_in, sources_of }
 import ./store
 
