@@ -10,13 +10,10 @@ import ./specs {
   Names, are_live_texts, finds_live_texts, is_sound, is_text_of, lookups_agree, takes_batch,
   takes_dates, withdraws,
 }
+import ./staging
 import ./store { Index }
 import ./tree
 import ./waiting
-import ./words { Rules }
-
-// The name in incoming/ of the segment that's being written.
-const staged = "batch"
 
 pub data UnknownId { id: Text }
 
@@ -30,37 +27,10 @@ pub fn add(index: Index, take input: io.Reader) -> Added {
     every Builder.new(_, used) returned _ { used == saved.rules }
   }
 
-  turn = waiting.take_turn(index.incoming)
-  added = {
-    // segments/ may be new. A sync can be slow, so the batch takes its place in line first.
-    index.folder.sync()
-    rules = store.load(index.folder).rules
-    commit(index, write_batch(index.incoming, rules, input))
-  } catch e {
-    // The first failure is the one to report. The next batch retries.
-    index.incoming.remove(staged) catch _ {}
-    turn.end(index.incoming)
-    fail e
-  }
-
-  turn.end(index.incoming)
-  added
-}
-
-fn write_batch(incoming: io.Folder, rules: Rules, take input: io.Reader) -> Batch {
-  // Writing over a leftover could reach a live segment, if a power cut left that under both names.
-  // So the only file that's opened for writing is one that this call has made.
-  claim never uses files except [
-    files.read,
-    io.Folder.remove,
-    io.Folder.create_new,
-    io.File.resize,
-    io.File.write_at,
-    io.File.sync,
-  ]
-
-  incoming.remove(staged, durable: false)
-  Batch.read(input, restore.create_staged(incoming, staged), rules)
+  // Even a sync can be slow, so the batch takes its place in line before anything else.
+  waiting.in_turn(index.incoming, input, (take lines) => {
+    staging.with_batch(index, lines, batch => commit(index, batch))
+  })
 }
 
 fn commit(index: Index, batch: Batch) -> Added {
@@ -94,7 +64,6 @@ fn commit(index: Index, batch: Batch) -> Added {
   }
 
   written = batch.texts
-  if not batch.has_texts() { index.incoming.remove(staged) }
   if batch.is_empty() { return Added {} }
   store.change(index, (edit latest) => {
     restore.require_rules(latest, batch.rules)
@@ -109,8 +78,7 @@ fn commit(index: Index, batch: Batch) -> Added {
     if batch.has_texts() {
       replaced = written.ids.filter_map(id => places.get(id))
       dates = written.ids.map(id => batch.dates.get(id) else latest.dates.get(try places.get(id)))
-      restore.require_staged(index.incoming, staged, written.root)
-      index.incoming.rename(staged, "{latest.next_number}", into: index.segments)
+      staging.install(index, batch, latest.next_number)
       latest.add_batch(written.root, written.ids, replaced, dates)
     }
 

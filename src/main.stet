@@ -6,7 +6,9 @@ import ./filing
 import ./merging
 import ./segment_files
 import ./specs { stays_sound }
+import ./staging
 import ./store
+import ./waiting
 
 pub fn main() -> u8 { command_line.run() }
 
@@ -17,7 +19,8 @@ claim never uses segment_files.remove except [store.change]
 claim never uses io.Folder.remove except [
   segment_files.remove,
   segment_files.open_output,
-  filing.add,
+  staging.with_batch,
+  waiting.discard,
 ]
 
 claim never uses io.Folder.rename except [segment_files.open_output, filing.commit]

@@ -11,21 +11,27 @@ const prefix = "waiting-"
 // `ahead` has the names of the earlier tickets.
 type Ticket { name: Text, file: io.File, ahead: List<Text> }
 
-// If this is dropped without `end`, the next run goes ahead all the same, and removes the ticket.
-pub type Turn { ticket: Ticket, lock: io.Lock }
-
-// Waits for every run that already has its turn in this folder, or is waiting for one.
-pub fn take_turn(folder: io.Folder) -> Turn {
+// Waits for every run that already has its turn in this folder, or is waiting for one. It then
+// hands `input` to `work`, and ends the turn.
+pub fn in_turn<R: Owned, E>(
+  folder: io.Folder,
+  take input: io.Reader,
+  work: fn(take io.Reader) -> R fails E,
+) -> R {
   ticket = take_ticket(folder)
   for name in ticket.ahead { wait_for(folder, name) }
 
   // Runs that came at the same moment may not have seen each other's tickets.
-  lock = folder.lock()
+  _lock = folder.lock()
   restore.require_ticket(folder, ticket.name)
-  Turn { ticket, lock }
-}
+  outcome = work(input) catch e {
+    discard(folder, ticket.name)
+    fail e
+  }
 
-pub fn Turn.end(take self, folder: io.Folder) { discard(folder, @ticket.name) }
+  discard(folder, ticket.name)
+  outcome
+}
 
 fn take_ticket(folder: io.Folder) -> Ticket {
   loop {
