@@ -7,7 +7,7 @@
 // never used again.
 import ./batch { Status }
 import ./date { Date }
-import ./filing
+import ./lookup
 import ./manifest { Manifest, Merge, Place, Segment, comes_again, is_live_in, sources_of }
 import ./store
 
@@ -206,7 +206,7 @@ spec fn files_agree(names: Names) -> Bool {
 
 // Each lookup of sorted ids has found just the last document with each id that the segment has.
 pub spec fn lookups_agree(names: Names) -> Bool {
-  every filing.look_up(_, segment, _, ids) returned found {
+  every lookup.find_in_segment(_, segment, _, ids) returned found {
     not ids.is_sorted() or every id: Text {
       every document: Size {
         (found.get(id) == document)

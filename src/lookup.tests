@@ -1,6 +1,7 @@
 // Tests what the proofs about ids take on trust (`files_agree` in specs.stet). copier.tests has the
 // part about a merge's output.
 import system { FakeDisk }
+import ./builder { Builder, Built, Document }
 import ./segment { Fields }
 import ./segment_files
 
@@ -16,13 +17,11 @@ table Sample | id: Str {
   han        | "特許"
 }
 
-fn write_ids(filed: [Sample], block_size: u8) -> builder.Built {
+fn write_ids(filed: [Sample], block_size: u8) -> Built {
   io.make_folders("ix/segments")
   file = io.open_to_write("ix/segments/1")
   var builder = Builder(tree.Writer(file, block_size: block_size % 64), :spelled_out)
-  for sample in filed {
-    builder.add(builder.Document { id: sample.id, text: "US1 us2" })
-  }
+  for sample in filed { builder.add(Document { id: sample.id, text: "US1 us2" }) }
 
   builder.finish()
 }
@@ -48,5 +47,5 @@ test "a lookup finds just the last document with each id" (
 
   ids = sought.map(sample => Text(sample.id)).sorted()
   written = write_ids(filed, block_size)
-  expect look_up(io.Folder.open_to_read("ix/segments"), 1, written.root, ids) == expected
+  expect find_in_segment(io.Folder.open_to_read("ix/segments"), 1, written.root, ids) == expected
 }
