@@ -63,7 +63,15 @@ pub fn Batch.is_empty(self) -> Bool {
 
 // Returns every id that's on a line, in order.
 pub fn Batch.ids(self) -> List<Text> {
+  claim result.is_sorted() and @has_just(result)
+
   sorted_once_each(@texts.ids + @dates.keys() + @statuses.keys())
+}
+
+pub spec fn Batch.has_just(self, ids: [Text]) -> Bool {
+  every id: Text {
+    ids.has(id) == (@texts.ids.has(id) or @dates.has(id) or @statuses.has(id))
+  }
 }
 
 // Returns those of the withdrawn ids that the batch gives a text or a date, or calls active.

@@ -61,28 +61,48 @@ fn commit(index: Index, batch: Batch) -> Added {
     }
   }
 
-  written = batch.texts
   if batch.is_empty() { return Added {} }
   store.change(index, (edit latest) => {
     restore.require_rules(latest, batch.rules)
     ids = batch.ids()
-    var places = lookup.live_places(index, latest, ids)
+    places = lookup.live_places(index, latest, ids)
     batch.require_filed(id => places.has(id) or latest.withdrawn.has(id))
-    left_out = batch.too_late_for(latest.withdrawn)
-
-    // Withdrawals come first, so that their ids' texts and dates in this batch are dead on arrival.
-    withdrawn = take_out(edit latest, edit places, ids, batch.statuses)
-    latest.set_dates(places, batch.dates)
-    if batch.has_texts() {
-      replaced = written.ids.filter_map(id => places.get(id))
-      dates = written.ids.map(id => batch.dates.get(id) else latest.dates.get(try places.get(id)))
-      staging.install(index, batch, latest.next_number)
-      latest.add_batch(written.root, written.ids, replaced, dates)
-    }
-
-    in_force = ids.count(id => not latest.withdrawn.has(id))
-    Added { new: in_force - places.size, amended: places.size, withdrawn, left_out }
+    if batch.has_texts() { staging.install(index, batch, latest.next_number) }
+    apply(edit latest, batch, ids, places)
   })
+}
+
+// Makes a valid batch's changes to the manifest. `ids` are all that it has, and `places` has their
+// live texts.
+fn apply(edit latest: Manifest, batch: Batch, ids: [Text], take places: Map<Text, Place>) -> Added {
+  claim every names: Names {
+    if is_sound(old latest, names)
+        and finds_live_texts(old places, ids, old latest, names)
+        and batch.has_just(ids)
+        and (not batch.has_texts() or names.ids_in(old latest.next_number) == batch.texts.ids) {
+      is_sound(latest, names)
+        and takes_batch(old latest, latest, names, batch.texts.ids, batch.statuses)
+        and takes_dates(old latest, latest, names, batch.dates)
+    }
+  }
+
+  left_out = batch.too_late_for(latest.withdrawn)
+
+  // Withdrawals come first, so that their ids' texts and dates in this batch are dead on arrival.
+  withdrawn = take_out(edit latest, edit places, ids, batch.statuses)
+  latest.set_dates(places, batch.dates)
+  if batch.has_texts() { put_in(edit latest, batch, places) }
+
+  in_force = ids.count(id => not latest.withdrawn.has(id))
+  Added { new: in_force - places.size, amended: places.size, withdrawn, left_out }
+}
+
+// Lists the batch's texts in place of those in `places`. An id that's given no date keeps its own.
+fn put_in(edit latest: Manifest, batch: Batch, places: Map<Text, Place>) {
+  ids = batch.texts.ids
+  replaced = ids.filter_map(id => places.get(id))
+  dates = ids.map(id => batch.dates.get(id) else latest.dates.get(try places.get(id)))
+  latest.add_batch(batch.texts.root, ids, replaced, dates)
 }
 
 // Withdraws each of the ids whose status says so, and returns how many weren't withdrawn already.

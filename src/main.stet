@@ -23,7 +23,8 @@ claim never uses io.Folder.remove except [
   waiting.discard,
 ]
 
-claim never uses io.Folder.rename except [segment_files.open_output, filing.commit]
+claim never uses io.Folder.rename except [segment_files.open_output, staging.install]
+claim never uses staging.install except [filing.commit]
 claim never uses io.Folder.open_to_write except [segment_files.open_output]
 claim never uses segment_files.open_output except [merging.take_steps]
 
