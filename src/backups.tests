@@ -3,7 +3,7 @@ import file_details
 import io
 import server/scenarios { power_loss, run_command }
 import ./commands {
-  add, add_four_batches, files_of, found, lines_of, merge_as_far_as, ok, refusal, with_index,
+  add, add_four_batches, files_of, found, line, merge_as_far_as, ok, refusal, with_index,
 }
 
 // Copies ix/ to backup/ as `cp -al` does, with a hard link for each file.
@@ -40,7 +40,7 @@ type Step = back_up | in_index(Action) | in_backup(Action)
 
 // Returns the exit code.
 fn Action.run_on(self, index: Str) -> Int {
-  run_command("{index} {@arguments}", input: lines_of([("US2", "beta {index}")])).exit_code
+  run_command("{index} {@arguments}", input: line("US2", "beta {index}")).exit_code
 }
 
 fn act_on(index: Str, action: Action, other: Path) {

@@ -1,6 +1,5 @@
 // Turns a batch's texts into a segment. They go to the file as they arrive, and the postings
 // are kept in memory until the end.
-import json { Json }
 import ./inverter { Inverted, Inverter }
 import ./segment { Posting }
 import ./tree
@@ -14,7 +13,6 @@ fn is_id(text: Str) -> Bool {
 }
 
 pub data Document { id: Id, text: Text }
-pub Document is Json
 
 pub type Builder { writer: segment.Writer, inverter: Inverter, pub readonly ids: List<Text> = [] }
 

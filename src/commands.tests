@@ -3,7 +3,6 @@ import io
 import json
 import tasks
 import server/scenarios { CommandResult, HostProcess, read_file_bytes, run_command, start_command }
-import ./builder { Document }
 import ./main
 
 pub fn with_index(scene: fn()) {
@@ -20,19 +19,18 @@ pub fn ok(command: Str, input: Str = "") -> Text {
   result.stdout
 }
 
-pub fn lines_of(documents: [(Str, Str)]) -> Text {
-  documents.map(((id, text)) => json.encode(Document { id, text }) + "\n").join("")
+// Returns a line of a batch.
+pub fn line(id: Str, text: Str? = none, date: Str? = none, status: Str? = none) -> Text {
+  var object = json.object().text("id", id)
+  if text is some(given) { object = object.text("text", given) }
+  if date is some(given) { object = object.text("date", given) }
+  if status is some(given) { object = object.text("status", given) }
+  object.finish() + "\n"
 }
 
-pub fn add(documents: [(Str, Str)]) -> ignorable Text { ok("add -", lines_of(documents)) }
-
-// Returns a line of a batch. An empty text, date or status is left out.
-pub fn line(id: Str, text: Str = "", date: Str = "", status: Str = "") -> Text {
-  var object = json.object().text("id", id)
-  if not text.is_empty() { object = object.text("text", text) }
-  if not date.is_empty() { object = object.text("date", date) }
-  if not status.is_empty() { object = object.text("status", status) }
-  object.finish() + "\n"
+// Adds a batch of ids and texts.
+pub fn add(documents: [(Str, Str)]) -> ignorable Text {
+  ok("add -", documents.map(((id, text)) => line(id, text)).join(""))
 }
 
 pub fn date_of(id: Str) -> Text { ok("show {id} --date").trim_suffix("\n") }

@@ -114,7 +114,7 @@ test "a date for a withdrawn id is left out and named" with scenarios {
     add([("US1", "gear"), ("US2", "gear")])
     _ = ok("withdraw US1")
     if each(true, false) { _ = ok("merge --all") }
-    batch = line("US1", each("", "gear"), "2001-01-01") + line("US2", date: "2002-01-01")
+    batch = line("US1", each(none, some("gear")), "2001-01-01") + line("US2", date: "2002-01-01")
     expect run_command("ix add -", input: batch) == CommandResult {
       stdout: "0 new, 1 amended\n",
       stderr: "patents: left out US1, which was withdrawn\n",

@@ -5,7 +5,7 @@ import server/scenarios {
   check_all_or_nothing, check_concurrent, power_loss, read_file_bytes, run_command, write_file,
 }
 import ./commands {
-  add, add_four_batches, found, line, lines_of, merge_as_far_as, ok, segment_files, with_index,
+  add, add_four_batches, found, line, merge_as_far_as, ok, segment_files, with_index,
 }
 
 const searches: List<Text> = ["ix search alpha", "ix search beta"]
@@ -14,8 +14,8 @@ const searches: List<Text> = ["ix search alpha", "ix search beta"]
 fn with_filings(is_merging: Bool, scene: fn()) {
   with_index(() => {
     add_four_batches()
-    write_file("monday", lines_of([("US2", "alpha two"), ("US8", "beta eight")]))
-    write_file("tuesday", lines_of([("US2", "beta again"), ("US4", "alpha four")]))
+    write_file("monday", line("US2", "alpha two") + line("US8", "beta eight"))
+    write_file("tuesday", line("US2", "beta again") + line("US4", "alpha four"))
     if is_merging { merge_as_far_as("beta") }
     scene()
   })
@@ -34,7 +34,7 @@ test "a leftover batch that's also a live segment is never written over" with sc
   with_filings(false, () => {
     file_details.make_hard_link("ix/segments/4", "ix/incoming/batch")
     segment = read_file_bytes("ix/segments/4")
-    (batch, exit_code) = each((lines_of([("US9", "gear")]), 0), (Text(""), 0), (Text("wrong"), 2))
+    (batch, exit_code) = each((line("US9", "gear"), 0), (Text(""), 0), (Text("wrong"), 2))
     expect run_command("ix add -", input: batch).exit_code == exit_code
     expect read_file_bytes("ix/segments/4") == segment and ok("check") == ""
     expect found("gamma delta") == "US7\t1\n"
@@ -46,7 +46,7 @@ test "whatever fails, an index can still be created" with scenarios {
     _ = simulate(() => run_command("new create"))
     expect run_command("new create").exit_code == 0
     power_loss()
-    expect run_command("new add -", input: lines_of([("US1", "gear")])).exit_code == 0
+    expect run_command("new add -", input: line("US1", "gear")).exit_code == 0
   })
 }
 

@@ -2,7 +2,7 @@
 import io
 import tasks
 import server/scenarios { CommandResult, read_file_bytes, run_command, write_file }
-import ./commands { add, add_four_batches, found, line, lines_of, ok, refusal, with_index }
+import ./commands { add, add_four_batches, found, line, ok, refusal, with_index }
 
 fn saved_manifest() -> List<u8> {
   read_file_bytes("ix/manifest") else panic("the index has a manifest")
@@ -47,7 +47,7 @@ test "no command touches an index of any unknown format, whatever it holds" (
 
     untouched = everything()
     for (command, input) in [
-      ("add -", lines_of([("US1", "gear")])),
+      ("add -", line("US1", "gear")),
       ("add -", ""),
       ("add -", "wrong"),
       ("create", ""),
@@ -101,8 +101,7 @@ test "damage that turns one format's number into the other's is reported" with s
     for command in [
       "create", "add -", "withdraw KR1", "search '5 thick'", "show KR1", "merge", "status", "check",
     ] {
-      expect refusal("ix {command}", lines_of([("KR2", "㎜")]))
-        == "ix/manifest is damaged or missing"
+      expect refusal("ix {command}", line("KR2", "㎜")) == "ix/manifest is damaged or missing"
       expect everything() == untouched
     }
   })
@@ -118,7 +117,7 @@ test "a batch isn't committed to an old index that was restored while it was rea
         write_file("ix/manifest", empty_old_manifest)
         turn = none
       },
-      () => run_command("ix add -", input: lines_of([("KR1", "5㎜ thick")])),
+      () => run_command("ix add -", input: line("KR1", "5㎜ thick")),
     )
 
     expect result == CommandResult {

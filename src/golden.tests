@@ -2,7 +2,7 @@
 // already have would be misread. Either undo the change, or make it a new format, with a new header
 // in formats.stet. Don't write those in golden/ again.
 import server/scenarios { read_file_bytes, run_command, write_file }
-import ./commands { add, date_of, found, line, lines_of, ok, refusal }
+import ./commands { add, date_of, found, line, ok, refusal }
 import ./main
 
 const saved_files = embed "../golden/index-1/"
@@ -60,7 +60,7 @@ test "a merge that an earlier build began is finished from its saved word" with 
 test "an old index's documents can be amended, and its withdrawals still hold" with scenarios {
   with_old_index(() => {
     expect add([("US2", "A last gear."), ("特許1", "gear")]) == "0 new, 2 amended\n"
-    expect run_command("ix add -", input: lines_of([("US3", "gear")])).stderr
+    expect run_command("ix add -", input: line("US3", "gear")).stderr
       == "patents: left out US3, which was withdrawn\n"
     _ = ok("withdraw US5")
     if each(true, false) { _ = ok("merge --all") }

@@ -1,14 +1,14 @@
 import io
 import server/scenarios { CommandResult, read_file_bytes, remove_file, run_command, write_file }
 import ./commands {
-  add, add_four_batches, found, lines_of, merge_as_far_as, ok, refusal, segment_files, with_index,
+  add, add_four_batches, found, line, merge_as_far_as, ok, refusal, segment_files, with_index,
 }
 
 test "a search lists documents by id, whichever batch they came in" with scenarios {
   with_index(() => {
     expect found("heat sink") == ""
     expect add([("US3", "A heat sink."), ("US4", "sink heat")]) == "2 new, 0 amended\n"
-    write_file("monday", lines_of([("US1", "Heat-sink on heat\nsink")]))
+    write_file("monday", line("US1", "Heat-sink on heat\nsink"))
     expect ok("add monday") == "1 new, 0 amended\n"
     expect found("HEAT SINK") == "US1\t2\nUS3\t1\n"
     expect found("sink sink") == "" and found("heat sin") == ""
@@ -107,7 +107,7 @@ test "a withdrawn document doesn't return, even if it's filed again" with scenar
     add([("US1", "gear"), ("US2", "gear"), ("US3", "gear")])
     expect ok("withdraw US3 US1") == "" and found("gear") == "US2\t1\n"
     expect ok("withdraw US1") == ""
-    expect run_command("ix add -", input: lines_of([("US1", "gear"), ("US4", "gear")]))
+    expect run_command("ix add -", input: line("US1", "gear") + line("US4", "gear"))
       == CommandResult {
         stdout: "1 new, 0 amended\n",
         stderr: "patents: left out US1, which was withdrawn\n",
@@ -162,7 +162,7 @@ test "merging frees the space of withdrawn texts, and they stay withdrawn" with 
     _ = ok("withdraw US1")
     _ = ok("merge")
     expect segment_files() == []
-    expect run_command("ix add -", input: lines_of([("US1", "gear")])).exit_code == 0
+    expect run_command("ix add -", input: line("US1", "gear")).exit_code == 0
     expect found("gear") == ""
   })
 }
@@ -228,7 +228,7 @@ test "a damaged or missing file is reported, and nothing is removed" with scenar
     contents[20] ^= 1
     write_file(path, contents)
     command = each("check", "search alpha", "show US7", "withdraw US7", "add -", "merge")
-    expect refusal("ix {command}", lines_of([("US8", "")])).starts_with("{path} is damaged")
+    expect refusal("ix {command}", line("US8", "")).starts_with("{path} is damaged")
     expect segment_files() == [1, 2, 3, 4]
 
     remove_file("ix/segments/2")
@@ -332,7 +332,7 @@ test "a batch with a wrong line adds nothing" with scenarios {
       `{"id":"US2","text":"x","withdrawn":true}`,
       `{"id":"US2","text":"cut sho`,
     )
-    expect refusal("ix add -", lines_of([("US1", "gear")]) + "\n{wrong}").starts_with("line 3: ")
+    expect refusal("ix add -", line("US1", "gear") + "\n{wrong}").starts_with("line 3: ")
     expect found("gear") == ""
     expect read_file_bytes("ix/incoming/batch") is none
   })

@@ -1,7 +1,7 @@
 // Runs generated histories through the real commands, and compares every search with a plain model
 // that keeps each document's latest words, date and status, and knows nothing of segments.
 import server/scenarios { CommandResult, run_command }
-import ./commands { line, lines_of, ok, with_index }
+import ./commands { line, ok, with_index }
 import ./samples { Word, text_of }
 
 type Id = p | q | r | s
@@ -38,18 +38,8 @@ type Model {
   withdrawn: Set<Id> = Set(),
 }
 
-fn Model.add(edit self, documents: [(Id, List<Word>)]) {
-  var lines = ""
-  for (id, words) in documents {
-    lines += lines_of([(id.name, text_of(words))])
-    if not @withdrawn.has(id) { @texts[id] = words }
-  }
-
-  expect run_command("ix add -", input: lines).exit_code == 0
-}
-
 // Takes the lines one at a time, and keeps none of them if one is refused.
-fn Model.add_lines(edit self, lines: [(Id, Line)]) {
+fn Model.add(edit self, lines: [(Id, Line)]) {
   var next = copy self, input = "", is_refused = false, ids = Set<Id>()
   var left_out = Set<Id>(), called_active = Set<Id>()
   for (id, given) in lines {
@@ -60,13 +50,7 @@ fn Model.add_lines(edit self, lines: [(Id, Line)]) {
       :status(stated, text, date) => (text, date, stated)
     }
 
-    // The last word keeps an empty text from being left out of the line.
-    input += line(
-      id.name,
-      if words is some(text) { text_of(text + [:a]) } else { "" },
-      day?.written else "",
-      status?.name else "",
-    )
+    input += line(id.name, words.map(text => text_of(text)), day?.written, status?.name)
     if @withdrawn.has(id) {
       if words is not none or day is not none { left_out.add(id) }
       if status is some(:active) { called_active.add(id) }
@@ -75,7 +59,7 @@ fn Model.add_lines(edit self, lines: [(Id, Line)]) {
     }
 
     ids.add(id)
-    if words is some(text) { next.texts[id] = text + [:a] }
+    if words is some(text) { next.texts[id] = text }
     if day is some(date) { next.dates[id] = date }
     if status is some(:active) { next.withdrawn.swap_remove(id) }
     if status is some(:withdrawn) { next.withdrawn.add(id) }
@@ -100,11 +84,12 @@ fn Model.add_lines(edit self, lines: [(Id, Line)]) {
 
 fn Model.take_step(edit self, step: Step) {
   match step {
-    :add(id, words) => @add([(id, words)])
-    :add_two(id, words, other, other_words) => @add([(id, words), (other, other_words)])
-    :date(id, day) => @add_lines([(id, :date(day))])
-    :status(id, status) => @add_lines([(id, :status(status, none, none))])
-    :add_lines(lines) => @add_lines(lines)
+    :add(id, words) => @add([(id, :text(words))])
+    :add_two(id, words, other, other_words) =>
+      @add([(id, :text(words)), (other, :text(other_words))])
+    :date(id, day) => @add([(id, :date(day))])
+    :status(id, status) => @add([(id, :status(status, none, none))])
+    :add_lines(lines) => @add(lines)
     :withdraw(id) => {
       if @texts.swap_remove(id) is not none { @withdrawn.add(id) }
       expect run_command("ix withdraw {id.name}").exit_code
@@ -178,6 +163,21 @@ fn Model.check_dated(self, sought: [Word], options: Options) {
     == CommandResult { stdout: listed.join(""), exit_code: Int(listed.is_empty()) }
 }
 
+// Every text that has a word is in one of these searches.
+fn Model.check_every_date(self) {
+  for word in Word.all {
+    @check_dated([word], Options { before: none, since: none, prior_to: none, limit: none })
+  }
+}
+
+fn Model.check_shown(self) {
+  for id in Id.all {
+    expect run_command("ix show {id.name}").stdout == text_of(@texts.get(id) else [])
+    expect run_command("ix show {id.name} --date").stdout
+      == if @texts.has(id) { "{@dates.get(id)?.written else "undated"}\n" } else { "" }
+  }
+}
+
 test "after any history, a search finds what the latest texts and dates have" (
   steps: List<Step>,
   sought: [Word; 2],
@@ -190,7 +190,7 @@ test "after any history, a search finds what the latest texts and dates have" (
       model.take_step(step)
       model.check(sought)
       model.check(sought[..1])
-      model.check_dated([:a], Options { before: none, since: none, prior_to: none, limit: none })
+      model.check_every_date()
       model.check_dated(sought[..1], options)
     }
 
@@ -203,11 +203,7 @@ test "after any history, a search finds what the latest texts and dates have" (
       }
     }
 
-    for id in Id.all {
-      expect run_command("ix show {id.name}").stdout == text_of(model.texts.get(id) else [])
-      expect run_command("ix show {id.name} --date").stdout
-        == if model.texts.has(id) { "{model.dates.get(id)?.written else "undated"}\n" } else { "" }
-    }
+    model.check_shown()
   })
 }
 
@@ -218,11 +214,12 @@ test "a batch of any lines does what they would one at a time" (lines: List<(Id,
   set_time_limit(120s)
   with_index(() => {
     var model = Model {}
-    model.add([(:p, [:a]), (:q, [:a, :b]), (:s, [:a])])
+    model.add([(:p, :text([:a])), (:q, :text([:a, :b])), (:s, :text([:a]))])
     model.take_step(:date(:q, :leap))
     model.take_step(:status(:s, :withdrawn))
-    model.add_lines(lines)
-    model.check_dated([:a], Options { before: none, since: none, prior_to: none, limit: none })
+    model.add(lines)
+    model.check_every_date()
+    model.check_shown()
     expect ok("status").lines()[0].ends_with(", {model.withdrawn.size} withdrawn")
   })
 }

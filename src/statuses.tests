@@ -146,7 +146,7 @@ test "no later line brings a withdrawn document back, even one that says active"
 test "a date for an id that its batch takes out doesn't change the format" with scenarios {
   with_index(() => {
     add([("US1", "gear")])
-    batch = line("US1", each("", "gear"), "2001-01-01", "withdrawn")
+    batch = line("US1", each(none, some("gear")), "2001-01-01", "withdrawn")
       + line("US2", "gear", "2002-01-01", "withdrawn")
     expect ok("add -", batch) == "0 new, 0 amended, 2 withdrawn\n"
     expect read_file_bytes("ix/manifest")?.starts_with("patents index 2\n") == true
