@@ -3,7 +3,7 @@ import file_details
 import io
 import server/scenarios { power_loss, run_command }
 import ./commands {
-  add, add_four_batches, files_of, found, line, merge_as_far_as, ok, refusal, with_index,
+  add, add_four_batches, everything_in, found, line, merge_as_far_as, ok, refusal, with_index,
 }
 
 // Copies ix/ to backup/ as `cp -al` does, with a hard link for each file.
@@ -44,8 +44,8 @@ fn Action.run_on(self, index: Str) -> Int {
 }
 
 fn act_on(index: Str, action: Action, other: Path) {
-  untouched = files_of(other)
-  expect action.run_on(index) == 0 and files_of(other) == untouched
+  untouched = everything_in(other)
+  expect action.run_on(index) == 0 and everything_in(other) == untouched
   expect run_command("{index} check").exit_code == 0
 }
 
@@ -74,13 +74,13 @@ test "whatever fails, a merge whose output is shared keeps its progress" with sc
     merge_as_far_as("alpha")
     link_backup()
     io.sync_tree("backup")
-    untouched = files_of("backup")
+    untouched = everything_in("backup")
 
     _ = simulate(() => run_command("ix merge --steps 1 --step-bytes 1"))
     if each(true, false) { power_loss() }
     expect ok("merge").starts_with("resuming 1, 2 into 3 after the word")
     expect found("beta") == "US1\t500\nUS2\t1\n" and io.list_names("ix/segments") == ["3"]
-    expect files_of("backup") == untouched
+    expect everything_in("backup") == untouched
   })
 }
 
@@ -126,8 +126,8 @@ test "no command changes an index whose manifest lists a segment that isn't ther
     // Whatever came before, these replace every segment.
     for action in later + [:merge, :add, :merge] { expect action.run_on("ix") == 0 }
     io.save("ix/manifest", older)
-    untouched = files_of("ix")
-    expect attempt.run_on("ix") == 2 and files_of("ix") == untouched
+    untouched = everything_in("ix")
+    expect attempt.run_on("ix") == 2 and everything_in("ix") == untouched
   })
 }
 

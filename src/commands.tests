@@ -70,15 +70,21 @@ pub fn add_four_batches() {
   add([("US6", "alpha beta"), ("US7", "gamma delta")])
 }
 
-pub fn segment_files() -> List<Int> {
+pub fn segment_numbers() -> List<Int> {
   List.filled_by(20, n => n).filter(n => read_file_bytes("ix/segments/{n}") is not none)
 }
 
-// Returns the name and the contents of each of an index's files.
-pub fn files_of(index: Path) -> List<(Text, List<u8>)> {
-  segments =
-    io.list_names("{index}/segments").map(name => (name, io.read("{index}/segments/{name}")))
-  segments + [("manifest", io.read("{index}/manifest"))]
+pub fn contents_of(path: Str) -> List<u8> { read_file_bytes(path) else panic("the file is there") }
+
+// Returns the path of everything below a folder, with the contents of those that are files.
+pub fn everything_in(path: Path) -> Map<Text, List<u8>?> {
+  folder = io.Folder.open_to_read(path)
+  var everything = Map<Text, List<u8>?>()
+  for entry in folder.walk(_ => true) {
+    everything[entry.name] = if entry.stat.kind is :folder { none } else { folder.read(entry.name) }
+  }
+
+  everything
 }
 
 // Takes the smallest steps there are, until the merge has saved this word.

@@ -1,8 +1,8 @@
 // Giving documents their filing dates.
 import server/scenarios { CommandResult, read_file_bytes, run_command }
 import ./commands {
-  add, add_four_batches, date_of, found, line, merge_as_far_as, ok, refusal, segment_files,
-  with_index,
+  add, add_four_batches, contents_of, date_of, found, line, merge_as_far_as, ok, refusal,
+  segment_numbers, with_index,
 }
 
 test "show prints a document's date in place of its text" with scenarios {
@@ -39,11 +39,11 @@ test "an amendment keeps the date, unless it gives another" with scenarios {
 
 test "a date that isn't a real day refuses the whole batch" with scenarios {
   with_index(() => {
-    before = read_file_bytes("ix/manifest")
+    before = contents_of("ix/manifest")
     date = each(`"2021-02-29"`, `"2021-2-3"`, `"0000-01-01"`, `""`, "null", "20210203", "[]")
     wrong = each(`{"id": "US2", "text": "gear", "date": `, `{"id": "US1", "date": `) + date + "}"
     message = refusal("ix add -", line("US1", "gear", "2020-02-29") + wrong)
-    expect message.starts_with(`line 2: "date": `) and read_file_bytes("ix/manifest") == before
+    expect message.starts_with(`line 2: "date": `) and contents_of("ix/manifest") == before
   })
 }
 
@@ -60,7 +60,7 @@ test "a date alone amends a document, and leaves its text and the segments as th
     ) == "0 new, 2 amended\n"
     expect ["US1", "US2", "US4"].map(id => date_of(id)) == ["1999-01-01", "undated", "2004-01-01"]
     expect ok("search alpha") == before and ok("show US1") == "alpha delta"
-    expect segment_files() == [1, 2, 3, 4] and read_file_bytes("ix/incoming/batch") is none
+    expect segment_numbers() == [1, 2, 3, 4] and read_file_bytes("ix/incoming/batch") is none
   })
 }
 
@@ -88,12 +88,12 @@ test "a date alone may come on either side of a text, and its id counts once" wi
 test "a date for an id that hasn't been filed yet refuses the whole batch" with scenarios {
   with_index(() => {
     add([("US1", "gear")])
-    before = read_file_bytes("ix/manifest")
+    before = contents_of("ix/manifest")
     first = each(line("US1", date: "2001-01-01"), line("US2", "gear"))
     last = each(Text(""), line("US9", "gear"), line("US8", date: "2008-01-01"))
     expect refusal("ix add -", first + "\n" + line("US9", date: "2009-01-01") + last)
       == "line 3: US9 was never filed, so it needs a text. Nothing was added"
-    expect read_file_bytes("ix/manifest") == before and segment_files() == [1]
+    expect contents_of("ix/manifest") == before and segment_numbers() == [1]
     expect read_file_bytes("ix/incoming/batch") is none
   })
 }

@@ -2,10 +2,10 @@
 import file_details
 import tasks
 import server/scenarios {
-  check_all_or_nothing, check_concurrent, power_loss, read_file_bytes, run_command, write_file,
+  check_all_or_nothing, check_concurrent, power_loss, run_command, write_file,
 }
 import ./commands {
-  add, add_four_batches, found, line, merge_as_far_as, ok, segment_files, with_index,
+  add, add_four_batches, contents_of, found, line, merge_as_far_as, ok, segment_numbers, with_index,
 }
 
 const searches: List<Text> = ["ix search alpha", "ix search beta"]
@@ -33,10 +33,10 @@ test "whatever fails, a withdrawal happens whole or not at all" with scenarios {
 test "a leftover batch that's also a live segment is never written over" with scenarios {
   with_filings(false, () => {
     file_details.make_hard_link("ix/segments/4", "ix/incoming/batch")
-    segment = read_file_bytes("ix/segments/4")
+    segment = contents_of("ix/segments/4")
     (batch, exit_code) = each((line("US9", "gear"), 0), (Text(""), 0), (Text("wrong"), 2))
     expect run_command("ix add -", input: batch).exit_code == exit_code
-    expect read_file_bytes("ix/segments/4") == segment and ok("check") == ""
+    expect contents_of("ix/segments/4") == segment and ok("check") == ""
     expect found("gamma delta") == "US7\t1\n"
   })
 }
@@ -64,7 +64,7 @@ test "whatever fails in a merge, searches are unchanged and the next run finishe
     expect ok("search 'beta alpha'") == before and found("gamma") == ""
 
     _ = ok("merge --all")
-    expect segment_files().size == 1
+    expect segment_numbers().size == 1
     power_loss()
     expect ok("search 'beta alpha'") == before and found("gamma") == "" and ok("check") == ""
   })

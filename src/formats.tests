@@ -1,11 +1,9 @@
 // The format's number, which is in the manifest's first line.
 import io
 import tasks
-import server/scenarios { CommandResult, read_file_bytes, run_command, write_file }
-import ./commands { add, add_four_batches, found, line, ok, refusal, with_index }
-
-fn saved_manifest() -> List<u8> {
-  read_file_bytes("ix/manifest") else panic("the index has a manifest")
+import server/scenarios { CommandResult, run_command, write_file }
+import ./commands {
+  add, add_four_batches, contents_of, everything_in, found, line, ok, refusal, with_index,
 }
 
 fn renumber(manifest: [u8], number: Str) -> List<u8> {
@@ -15,17 +13,12 @@ fn renumber(manifest: [u8], number: Str) -> List<u8> {
 test "an index in an unknown format isn't called damaged, and is left as it is" with scenarios {
   with_index(() => {
     add_four_batches()
-    newer = each(renumber(saved_manifest(), "99"), copy "patents index 99\n".bytes)
+    newer = each(renumber(contents_of("ix/manifest"), "99"), copy "patents index 99\n".bytes)
     write_file("ix/manifest", newer)
     command = each("status", "create", "search gear", "withdraw US1", "merge")
     expect refusal("ix {command}") == "ix: the index has format 99, which this program can't read"
-    expect saved_manifest() == newer
+    expect contents_of("ix/manifest") == newer
   })
-}
-
-// Returns the name of everything in ix/, with each file's contents.
-fn everything() -> List<(Text, List<u8>?)> {
-  io.walk("ix", _ => true).map(entry => (entry.name, read_file_bytes("ix/{entry.name}")))
 }
 
 // A later format may keep anything after its first line, and needn't have today's folders.
@@ -45,7 +38,7 @@ test "no command touches an index of any unknown format, whatever it holds" (
       for name in ["incoming", "segments"] { io.remove("ix/{name}") }
     }
 
-    untouched = everything()
+    untouched = everything_in("ix")
     for (command, input) in [
       ("add -", line("US1", "gear")),
       ("add -", ""),
@@ -60,7 +53,7 @@ test "no command touches an index of any unknown format, whatever it holds" (
       ("check", ""),
     ] {
       message = refusal("ix {command}", input)
-      expect everything() == untouched
+      expect everything_in("ix") == untouched
       expect message == "ix: the index has format {unknown}, which this program can't read"
     }
   })
@@ -68,7 +61,10 @@ test "no command touches an index of any unknown format, whatever it holds" (
 
 test "a first line that gives no format's number is damage" with scenarios {
   with_index(() => {
-    write_file("ix/manifest", renumber(saved_manifest(), each("", "x", "9 9", "-1", "\u{1b}9")))
+    write_file(
+      "ix/manifest",
+      renumber(contents_of("ix/manifest"), each("", "x", "9 9", "-1", "\u{1b}9")),
+    )
     expect refusal("ix status") == "ix/manifest is damaged or missing"
   })
 }
@@ -84,10 +80,10 @@ const empty_old_manifest = concat([
 
 test "a new index has format 2, and an old one stays as earlier builds can read it" with scenarios {
   with_index(() => {
-    expect saved_manifest().starts_with("patents index 2\n")
+    expect contents_of("ix/manifest").starts_with("patents index 2\n")
     write_file("ix/manifest", empty_old_manifest)
     _ = ok(each("create", "merge"))
-    expect saved_manifest() == empty_old_manifest
+    expect contents_of("ix/manifest") == empty_old_manifest
   })
 }
 
@@ -96,13 +92,13 @@ test "damage that turns one format's number into the other's is reported" with s
     is_old = each(true, false)
     if is_old { write_file("ix/manifest", empty_old_manifest) }
     add([("KR1", "5㎜ thick")])
-    write_file("ix/manifest", renumber(saved_manifest(), if is_old { "2" } else { "1" }))
-    untouched = everything()
+    write_file("ix/manifest", renumber(contents_of("ix/manifest"), if is_old { "2" } else { "1" }))
+    untouched = everything_in("ix")
     for command in [
       "create", "add -", "withdraw KR1", "search '5 thick'", "show KR1", "merge", "status", "check",
     ] {
       expect refusal("ix {command}", line("KR2", "㎜")) == "ix/manifest is damaged or missing"
-      expect everything() == untouched
+      expect everything_in("ix") == untouched
     }
   })
 }
@@ -132,9 +128,9 @@ test "a batch isn't committed to an old index that was restored while it was rea
 test "a batch is committed to an index that got its first dates while it was read" with scenarios {
   with_index(() => {
     add([("US1", "gear")])
-    undated = saved_manifest()
+    undated = contents_of("ix/manifest")
     _ = ok("add -", line("US1", date: "2001-01-01"))
-    dated = saved_manifest()
+    dated = contents_of("ix/manifest")
     write_file("ix/manifest", undated)
 
     var turn: io.Lock? = io.lock("ix/")
@@ -154,7 +150,7 @@ test "a batch is committed to an index that got its first dates while it was rea
 test "damage to a manifest that holds dates is reported, wherever it is" with scenarios {
   with_index(() => {
     _ = ok("add -", line("US1", "gear", "2001-01-01") + line("US2", "gear", "2002-01-01"))
-    intact = saved_manifest()
+    intact = contents_of("ix/manifest")
     var damaged = ["1", "2", "3"].map(number => renumber(intact, number))
     for at in "patents index 4\n".size..intact.size {
       damaged.push(intact[..at])

@@ -1,8 +1,8 @@
 // Opens indexes that earlier builds wrote. If one of these tests fails, the indexes that users
 // already have would be misread. Either undo the change, or make it a new format, with a new header
 // in formats.stet. Don't write those in golden/ again.
-import server/scenarios { read_file_bytes, run_command, write_file }
-import ./commands { add, date_of, found, line, ok, refusal }
+import server/scenarios { run_command, write_file }
+import ./commands { add, contents_of, date_of, found, line, ok, refusal }
 import ./main
 
 const saved_files = embed "../golden/index-1/"
@@ -79,7 +79,7 @@ test "an old index keeps its rules for symbols, through batches and merges" with
     expect found("5℃ thick") == "KR1\t1\nKR2\t1\n" and found("⾦属 ทำ") == "JP1\t1\n"
     for phrase in ["5mm", "no 5", "1 1/2 inch", "金属", "ทํา"] { expect found(phrase) == "" }
     expect refusal("ix search ㎜") == "the phrase has no words in it"
-    expect read_file_bytes("ix/manifest")?.starts_with("patents index 1\n") == true
+    expect contents_of("ix/manifest").starts_with("patents index 1\n")
   })
 }
 
@@ -92,7 +92,7 @@ test "an old index takes dates while its merge is paused, and keeps its rules" w
     add([("KR1", "5㎜ thick")])
     expect ["US1", "US2", "US5"].map(id => date_of(id)) == ["2001-01-01", "undated", "2005-01-01"]
     expect found("5 thick") == "KR1\t1\n" and found("5mm") == ""
-    expect read_file_bytes("ix/manifest")?.starts_with("patents index 3\n") == true
+    expect contents_of("ix/manifest").starts_with("patents index 3\n")
     check_live_documents()
     check_spellings()
   })
@@ -122,7 +122,7 @@ test "an index in format 2 takes dates while its merge is paused, and keeps its 
     expect ok("merge") == "resuming 1, 2 into 3 after the word \"5mm\"\nmerged 1, 2 into 3\n"
     expect date_of("KR1") == "2001-01-01" and date_of("JP1") == "undated"
     expect found("5mm") == "KR1\t1\n"
-    expect read_file_bytes("ix/manifest")?.starts_with("patents index 4\n") == true
+    expect contents_of("ix/manifest").starts_with("patents index 4\n")
   })
 }
 
@@ -158,7 +158,7 @@ test "an index of each format takes statuses while its merge is paused, and keep
     for (name, contents) in files { write_file("ix/{name}", contents) }
     batch = line(id, "zinc", "2001-01-01", "withdrawn") + line("EP1", "zinc", status: "active")
     expect ok("add -", batch) == "1 new, 0 amended, 1 withdrawn\n"
-    expect read_file_bytes("ix/manifest")?.starts_with(header) == true
+    expect contents_of("ix/manifest").starts_with(header)
     expect ok("merge").starts_with("resuming 1, 2")
     expect found("zinc") == "EP1\t1\n" and ok("check") == ""
     expect run_command("ix show {id}").stderr == "patents: {id} was withdrawn\n"

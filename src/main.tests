@@ -1,7 +1,8 @@
 import io
 import server/scenarios { CommandResult, read_file_bytes, remove_file, run_command, write_file }
 import ./commands {
-  add, add_four_batches, found, line, merge_as_far_as, ok, refusal, segment_files, with_index,
+  add, add_four_batches, contents_of, found, line, merge_as_far_as, ok, refusal, segment_numbers,
+  with_index,
 }
 
 test "a search lists documents by id, whichever batch they came in" with scenarios {
@@ -139,7 +140,7 @@ test "a merge replaces similar segments, and no passage changes" with scenarios 
     expect ok("merge") == ""
     add_four_batches()
     before = ok("search alpha")
-    expect ok("merge") == "merged 1, 2, 3, 4 into 5\n" and segment_files() == [5]
+    expect ok("merge") == "merged 1, 2, 3, 4 into 5\n" and segment_numbers() == [5]
     expect ok("search alpha") == before and ok("merge --all") == ""
   })
 }
@@ -161,7 +162,7 @@ test "merging frees the space of withdrawn texts, and they stay withdrawn" with 
     add([("US1", "gear")])
     _ = ok("withdraw US1")
     _ = ok("merge")
-    expect segment_files() == []
+    expect segment_numbers() == []
     expect run_command("ix add -", input: line("US1", "gear")).exit_code == 0
     expect found("gear") == ""
   })
@@ -172,11 +173,11 @@ test "a merge whose output was damaged is given up, and can start again" with sc
     add([("US1", "alpha beta ".repeat(1000))])
     add([("US2", "beta gamma")])
     merge_as_far_as("beta")
-    var output = read_file_bytes("ix/segments/3") else panic("the merge has begun")
+    var output = contents_of("ix/segments/3")
     if each(true, false) { output[9] ^= 1 } else { output.truncate(9) }
     write_file("ix/segments/3", output)
     result = run_command("ix merge")
-    expect result.exit_code == 2 and segment_files() == [1, 2]
+    expect result.exit_code == 2 and segment_numbers() == [1, 2]
     expect result.stderr
       == "patents: ix/segments/3 is damaged or missing, so the merge was given up\n"
     expect ok("merge --all") == "merged 1, 2 into 4\n" and found("beta") == "US1\t1000\nUS2\t1\n"
@@ -189,7 +190,7 @@ test "status lists the segments and a paused merge" with scenarios {
     add([("US1", "alpha beta"), ("US2", "beta")])
     _ = ok("withdraw US2")
     merge_as_far_as("alpha")
-    size = read_file_bytes("ix/segments/1")?.size else panic("the batch was written")
+    size = contents_of("ix/segments/1").size
     expect ok("status").lines() == [
       "1 document, 1 withdrawn",
       "segment 1: 1 live of 2, {size} bytes",
@@ -224,12 +225,12 @@ test "a damaged or missing file is reported, and nothing is removed" with scenar
     add_four_batches()
     expect ok("check") == ""
     path = each("ix/segments/2", "ix/manifest")
-    var contents = read_file_bytes(path) else panic("the index has this file")
+    var contents = contents_of(path)
     contents[20] ^= 1
     write_file(path, contents)
     command = each("check", "search alpha", "show US7", "withdraw US7", "add -", "merge")
     expect refusal("ix {command}", line("US8", "")).starts_with("{path} is damaged")
-    expect segment_files() == [1, 2, 3, 4]
+    expect segment_numbers() == [1, 2, 3, 4]
 
     remove_file("ix/segments/2")
     expect refusal("ix search alpha") == "{path} is damaged or missing"
@@ -246,7 +247,7 @@ test "damage anywhere in a segment is found by check, and never changes an answe
     answers = commands.map(command => CommandResult { stdout: ok(command) })
 
     path = each("ix/segments/1", "ix/segments/2")
-    intact = read_file_bytes(path) else panic("the index has this file")
+    intact = contents_of(path)
     reported = CommandResult { exit_code: 2, stderr: "patents: {path} is damaged or missing\n" }
     for part in 0..=30 {
       var contents = copy intact
@@ -264,7 +265,7 @@ test "damage anywhere in a segment is found by check, and never changes an answe
 test "check names every damaged segment, even one that's a good copy of another" with scenarios {
   with_index(() => {
     add_four_batches()
-    other = read_file_bytes("ix/segments/2") else panic("the index has this file")
+    other = contents_of("ix/segments/2")
     for number in [1, 3, 4] { write_file("ix/segments/{number}", other) }
     expect refusal("ix check").lines() == [
       "ix/segments/1 is damaged",
@@ -301,7 +302,7 @@ test "check names just the segments that can't be read, whatever befell each" (f
     var expected = ""
     for at, fate in fates {
       path = "ix/segments/{at + 1}"
-      contents = read_file_bytes(path) else panic("the index has this file")
+      contents = contents_of(path)
       remove_file(path)
       match fate {
         :intact => write_file(path, contents)

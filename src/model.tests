@@ -1,7 +1,7 @@
 // Runs generated histories through the real commands, and compares every search with a plain model
 // that keeps each document's latest words, date and status, and knows nothing of segments.
 import server/scenarios { CommandResult, run_command }
-import ./commands { line, ok, with_index }
+import ./commands { add, line, ok, with_index }
 import ./samples { Word, text_of }
 
 type Id = p | q | r | s

@@ -3,7 +3,7 @@ import file_details
 import io
 import sim
 import server/scenarios { CommandResult, run_command }
-import ./commands { add, end_feed, files_of, found, line, ok, start_feed, with_index }
+import ./commands { add, end_feed, everything_in, found, line, ok, start_feed, with_index }
 
 const replaced =
   "patents: ix: the index was replaced while this command ran, and the new one wasn't changed\n"
@@ -73,14 +73,26 @@ fn Restore.carry_out(self) -> Bool {
 
 // Copying over an index leaves its other files there. Nor can it stop a write that's about to be
 // made, which here lands past the end of the paused output, where the next merge cuts it off.
-fn Restore.restored_files(self) -> List<(Text, List<u8>)> {
-  if self is not :overwritten { return files_of("ix") }
-  now = Map.of_pairs(files_of("ix"))
-  files_of("backup").map(((name, saved)) => {
-    var contents = copy now[name]
-    if name == "3" { contents.truncate(saved.size) }
-    (copy name, contents)
-  })
+fn Restore.restored_files(self) -> Map<Text, List<u8>> {
+  now = committed_files("ix")
+  if self is not :overwritten { return now }
+  var restored = Map<Text, List<u8>>()
+  for name, saved in committed_files("backup") {
+    restored[name] = now[name]
+    if name == "segments/3" { restored[name].truncate(saved.size) }
+  }
+
+  restored
+}
+
+// Returns an index's files, apart from those of unfinished batches.
+fn committed_files(index: Path) -> Map<Text, List<u8>> {
+  var files = Map<Text, List<u8>>()
+  for name, entry in everything_in(index) {
+    if entry is some(contents) and not name.starts_with("incoming/") { files[name] = contents }
+  }
+
+  files
 }
 
 fn link_to(folder: Path) {
@@ -108,9 +120,9 @@ fn make_two_indexes(shares_merge: Bool) {
 // Restores the backup before each of the command's file operations in turn.
 fn restore_during(command: Str, input: Str, restore: Restore) {
   start_from("backup", false)
-  on_backup = (run_command("ix {command}", input: input), files_of("ix"))
+  on_backup = (run_command("ix {command}", input: input), committed_files("ix"))
   start_from("current", false)
-  on_current = (run_command("ix {command}", input: input), files_of("ix"))
+  on_current = (run_command("ix {command}", input: input), committed_files("ix"))
   expect on_backup.0.exit_code == 0 and on_current.0.exit_code == 0
 
   var operation = 0
@@ -121,7 +133,7 @@ fn restore_during(command: Str, input: Str, restore: Restore) {
       operation,
       1m,
       () => run_command("ix {command}", input: input),
-      _ => (files_of("ix") == on_current.1, restore.carry_out()),
+      _ => (committed_files("ix") == on_current.1, restore.carry_out()),
     )
 
     (was_committed, was_restored) = paused else return
@@ -129,10 +141,10 @@ fn restore_during(command: Str, input: Str, restore: Restore) {
 
     // A merge also reports what it did before the restore.
     stdout = if command.starts_with("merge") { on_backup.0.stdout } else { result.stdout }
-    if (CommandResult { ..result, stdout }, files_of("ix")) == on_backup { continue }
+    if (CommandResult { ..result, stdout }, committed_files("ix")) == on_backup { continue }
 
     // It didn't take effect in the restored index, so it has to have left that alone.
-    expect restore.restored_files() == files_of("backup")
+    expect restore.restored_files() == committed_files("backup")
     if restore is :moved | :removed | :relinked {
       expect io.list_names("ix/incoming") == io.list_names("backup/incoming")
     }

@@ -1,8 +1,8 @@
 // The statuses that a batch gives its documents.
-import server/scenarios { CommandResult, read_file_bytes, run_command, write_file }
+import server/scenarios { CommandResult, run_command, write_file }
 import ./commands {
-  add, add_four_batches, date_of, found, line, merge_as_far_as, ok, refusal, segment_files,
-  with_index,
+  add, add_four_batches, contents_of, date_of, found, line, merge_as_far_as, ok, refusal,
+  segment_numbers, with_index,
 }
 
 test "the daily feed goes in with its statuses" with scenarios {
@@ -50,7 +50,7 @@ test "the daily feed goes in with its statuses" with scenarios {
 test "a wrong status, or a wrong text or date beside one, refuses the whole batch" with scenarios {
   with_index(() => {
     add([("US1", "gear"), ("US2", "gear")])
-    before = read_file_bytes("ix/manifest")
+    before = contents_of("ix/manifest")
     wrong = each(
       `"status": "Withdrawn"`,
       `"status": "active "`,
@@ -68,19 +68,19 @@ test "a wrong status, or a wrong text or date beside one, refuses the whole batc
 
     batch = line("US1", status: "withdrawn") + `{"id": "US2", ` + wrong + "}"
     expect refusal("ix add -", batch).starts_with("line 2: ")
-    expect read_file_bytes("ix/manifest") == before
+    expect contents_of("ix/manifest") == before
   })
 }
 
 test "a status for an id that hasn't been filed yet refuses the whole batch" with scenarios {
   with_index(() => {
     add([("US1", "gear")])
-    before = read_file_bytes("ix/manifest")
+    before = contents_of("ix/manifest")
     unknown = line("US9", status: each("active", "withdrawn"))
     last = each(Text(""), line("US9", "gear"), line("US9", "gear", status: "withdrawn"))
     expect refusal("ix add -", line("US1", status: "withdrawn") + unknown + last)
       == "line 2: US9 was never filed, so it needs a text. Nothing was added"
-    expect read_file_bytes("ix/manifest") == before and segment_files() == [1]
+    expect contents_of("ix/manifest") == before and segment_numbers() == [1]
   })
 }
 
@@ -88,16 +88,16 @@ test "a status alone withdraws as the command does, and writes no segment" with 
   with_index(() => {
     add_four_batches()
     if each(true, false) { merge_as_far_as("beta") }
-    before = read_file_bytes("ix/manifest") else panic("the index has a manifest")
-    segments = segment_files()
+    before = contents_of("ix/manifest")
+    segments = segment_numbers()
     _ = ok("withdraw US1 US4")
-    by_hand = read_file_bytes("ix/manifest")
+    by_hand = contents_of("ix/manifest")
 
     write_file("ix/manifest", before)
     batch = line("US1", status: "withdrawn") + line("US4", status: "withdrawn")
     expect ok("add -", batch) == "0 new, 0 amended, 2 withdrawn\n"
     expect ok("add -", batch) == "0 new, 0 amended\n"
-    expect read_file_bytes("ix/manifest") == by_hand and segment_files() == segments
+    expect contents_of("ix/manifest") == by_hand and segment_numbers() == segments
   })
 }
 
@@ -149,6 +149,6 @@ test "a date for an id that its batch takes out doesn't change the format" with 
     batch = line("US1", each(none, some("gear")), "2001-01-01", "withdrawn")
       + line("US2", "gear", "2002-01-01", "withdrawn")
     expect ok("add -", batch) == "0 new, 0 amended, 2 withdrawn\n"
-    expect read_file_bytes("ix/manifest")?.starts_with("patents index 2\n") == true
+    expect contents_of("ix/manifest").starts_with("patents index 2\n")
   })
 }
