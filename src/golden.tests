@@ -5,11 +5,15 @@ import server/scenarios { run_command, write_file }
 import ./commands { add, contents_of, date_of, found, line, ok, refusal }
 import ./main
 
-const saved_files = embed "../golden/index-1/"
+const format_1_files = embed "../golden/index-1/"
+const format_2_files = embed "../golden/index-2/"
+const format_3_files = embed "../golden/index-3/"
+const format_4_files = embed "../golden/index-4/"
 
-fn with_old_index(scene: fn()) {
+fn with_old_index(format: Int, scene: fn()) {
+  by_format = [format_1_files[..], format_2_files[..], format_3_files[..], format_4_files[..]]
   scenarios.run(main.main, autostart: false, () => {
-    for (name, contents) in saved_files { write_file("ix/{name}", contents) }
+    for (name, contents) in by_format[format - 1] { write_file("ix/{name}", contents) }
     scene()
   })
 }
@@ -33,7 +37,7 @@ fn check_spellings() {
 }
 
 test "an old index gives the answers that it always did" with scenarios {
-  with_old_index(() => {
+  with_old_index(format: 1, () => {
     expect ok("status").lines() == [
       "147 documents, 3 withdrawn",
       "segment 1: 139 live of 140, 22,861 bytes",
@@ -49,7 +53,7 @@ test "an old index gives the answers that it always did" with scenarios {
 }
 
 test "a merge that an earlier build began is finished from its saved word" with scenarios {
-  with_old_index(() => {
+  with_old_index(format: 1, () => {
     expect ok("merge") == "resuming 1, 2, 3 into 4 after the word \"gear\"\nmerged 1, 2, 3 into 4\n"
     if each(true, false) { expect ok("merge --all") == "merged 5, 4 into 6\n" }
     check_live_documents()
@@ -58,7 +62,7 @@ test "a merge that an earlier build began is finished from its saved word" with 
 }
 
 test "an old index's documents can be amended, and its withdrawals still hold" with scenarios {
-  with_old_index(() => {
+  with_old_index(format: 1, () => {
     expect add([("US2", "A last gear."), ("特許1", "gear")]) == "0 new, 2 amended\n"
     expect run_command("ix add -", input: line("US3", "gear")).stderr
       == "patents: left out US3, which was withdrawn\n"
@@ -69,7 +73,7 @@ test "an old index's documents can be amended, and its withdrawals still hold" w
 }
 
 test "an old index keeps its rules for symbols, through batches and merges" with scenarios {
-  with_old_index(() => {
+  with_old_index(format: 1, () => {
     add([("KR1", "Sample №5 is 5㎜ thick and 1½ inch wide."), ("JP1", "⾦属 ทำ")])
     _ = ok(each("status", "create", "withdraw US1", "merge", "merge --all"))
     add([("KR2", "5㎜ thick")])
@@ -84,7 +88,7 @@ test "an old index keeps its rules for symbols, through batches and merges" with
 }
 
 test "an old index takes dates while its merge is paused, and keeps its rules" with scenarios {
-  with_old_index(() => {
+  with_old_index(format: 1, () => {
     expect date_of("US1") == "undated"
     batch = line("US1", date: "2001-01-01") + line("US5", date: "2005-01-01")
     expect ok("add -", batch) == "0 new, 2 amended\n"
@@ -98,11 +102,8 @@ test "an old index takes dates while its merge is paused, and keeps its rules" w
   })
 }
 
-const format_2_files = embed "../golden/index-2/"
-
 test "an index in format 2 gives the answers that it always did" with scenarios {
-  scenarios.run(main.main, autostart: false, () => {
-    for (name, contents) in format_2_files { write_file("ix/{name}", contents) }
+  with_old_index(format: 2, () => {
     if each(true, false) {
       expect ok("merge") == "resuming 1, 2 into 3 after the word \"5mm\"\nmerged 1, 2 into 3\n"
     }
@@ -116,8 +117,7 @@ test "an index in format 2 gives the answers that it always did" with scenarios 
 
 test "an index in format 2 takes dates while its merge is paused, and keeps its rules"
     with scenarios {
-  scenarios.run(main.main, autostart: false, () => {
-    for (name, contents) in format_2_files { write_file("ix/{name}", contents) }
+  with_old_index(format: 2, () => {
     expect ok("add -", line("KR1", date: "2001-01-01")) == "0 new, 1 amended\n"
     expect ok("merge") == "resuming 1, 2 into 3 after the word \"5mm\"\nmerged 1, 2 into 3\n"
     expect date_of("KR1") == "2001-01-01" and date_of("JP1") == "undated"
@@ -126,39 +126,27 @@ test "an index in format 2 takes dates while its merge is paused, and keeps its 
   })
 }
 
-const format_3_files = embed "../golden/index-3/"
-const format_4_files = embed "../golden/index-4/"
-
 test "an index in format 3 or 4 gives the answers that it always did" with scenarios {
-  scenarios.run(main.main, autostart: false, () => {
-    has_old_rules = each(true, false)
-    files = if has_old_rules { format_3_files[..] } else { format_4_files[..] }
-    for (name, contents) in files { write_file("ix/{name}", contents) }
+  format = each(3, 4)
+  with_old_index(format, () => {
     if each(true, false) {
       expect ok("merge").ends_with("word \"gear\"\nmerged 1, 2 into 3\n")
     }
 
     expect ok("search gear --by-date --count").lines()
       == ["US4\t0001-01-01\t1", "US1\t2019-05-01\t1", "US3\t9999-12-31\t1", "US2\tundated\t1"]
-    expect found(if has_old_rules { "5 gear" } else { "5mm gear" }) == "US1\t1\n"
+    expect found(if format == 3 { "5 gear" } else { "5mm gear" }) == "US1\t1\n"
     expect ok("check") == ""
   })
 }
 
 test "an index of each format takes statuses while its merge is paused, and keeps its format"
     with scenarios {
-  scenarios.run(main.main, autostart: false, () => {
-    (files, header, id) = each(
-      (saved_files[..], "patents index 1\n", "US1"),
-      (format_2_files[..], "patents index 2\n", "KR1"),
-      (format_3_files[..], "patents index 3\n", "US1"),
-      (format_4_files[..], "patents index 4\n", "US1"),
-    )
-
-    for (name, contents) in files { write_file("ix/{name}", contents) }
+  (format, id) = each((1, "US1"), (2, "KR1"), (3, "US1"), (4, "US1"))
+  with_old_index(format, () => {
     batch = line(id, "zinc", "2001-01-01", "withdrawn") + line("EP1", "zinc", status: "active")
     expect ok("add -", batch) == "1 new, 0 amended, 1 withdrawn\n"
-    expect contents_of("ix/manifest").starts_with(header)
+    expect contents_of("ix/manifest").starts_with("patents index {format}\n")
     expect ok("merge").starts_with("resuming 1, 2")
     expect found("zinc") == "EP1\t1\n" and ok("check") == ""
     expect run_command("ix show {id}").stderr == "patents: {id} was withdrawn\n"
