@@ -52,7 +52,7 @@ test "passages, offsets and show keep to the text as it was filed" with scenario
   })
 }
 
-// How a character has to be read, in the ticket's words. It shares no code with the program.
+// How README.md and NOTES.md say that a character is read. It shares no code with the program.
 fn spelled(c: Char) -> Text {
   if "™℠".contains("{c}") or 0x24b6 <= Int(c) <= 0x24e9 { return "," }
   form = unicode.nfkc("{c}")

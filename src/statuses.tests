@@ -143,6 +143,27 @@ test "no later line brings a withdrawn document back, even one that says active"
   })
 }
 
+test "active undoes a withdrawal in its own batch, but not in an earlier one" with scenarios {
+  with_index(() => {
+    add([
+      ("US3", "Wärmetauscher"),
+      ("US4", "Ein W\u{fffd}rmetauscher"),
+      ("US5", "Der Wärmetauscher"),
+    ])
+    statuses = line("US3", status: "withdrawn")
+      + line("US5", status: "withdrawn")
+      + line("US3", status: "active")
+    expect ok("add -", statuses) == "0 new, 1 amended, 1 withdrawn\n"
+    expect run_command("ix add -", input: line("US5", "Der Wärmetauscher", status: "active"))
+      == CommandResult {
+        stdout: "0 new, 0 amended\n",
+        stderr: "patents: left out US5, which was withdrawn\n",
+      }
+
+    expect ok("search Wärmetauscher") == "US3\t0\t«Wärmetauscher»\n"
+  })
+}
+
 test "a date for an id that its batch takes out doesn't change the format" with scenarios {
   with_index(() => {
     add([("US1", "gear")])

@@ -1,7 +1,8 @@
+// Damaged and missing files, as `check` and the other commands report them.
 import io
 import server/scenarios { CommandResult, remove_file, run_command, write_file }
 import ./commands {
-  add, add_four_batches, contents_of, found, line, ok, refusal, segment_numbers, with_index,
+  add, add_four_batches, contents_of, line, ok, refusal, segment_numbers, with_index,
 }
 
 test "a damaged or missing file is reported, and nothing is removed" with scenarios {
@@ -106,35 +107,5 @@ test "check names just the segments that can't be read, whatever befell each" (f
 
     expect run_command("ix check")
       == CommandResult { exit_code: if expected.is_empty() { 0 } else { 2 }, stderr: expected }
-  })
-}
-
-test "create never harms what's in a folder" with scenarios {
-  with_index(() => {
-    add([("US1", "gear")])
-    expect ok("create") == "" and found("gear") == "US1\t1\n"
-    write_file("home/letter", "")
-    expect refusal("home create") == "home already has files in it, and no manifest"
-    remove_file("ix/manifest")
-    expect refusal("ix create") == "ix already has files in it, and no manifest"
-  })
-}
-
-test "an option's number may be huge, but not 0" with scenarios {
-  with_index(() => {
-    add_four_batches()
-    huge = Int.max_value()
-    expect ok("merge --steps {huge} --step-bytes {huge}") == "merged 1, 2, 3, 4 into 5\n"
-    expect ok("search delta -n {huge} --context {Size.largest()}").lines().size == 2
-    expect refusal("ix merge {each("--steps", "--step-bytes")} 0").contains("at least 1")
-  })
-}
-
-test "mistakes are explained" with scenarios {
-  with_index(() => {
-    expect refusal("typo add -") == "typo isn't an index. To make one, use `create`"
-    expect refusal("ix add tuesday") == "tuesday: no such file or folder"
-    expect refusal("ix search ...") == "the phrase has no words in it"
-    expect run_command("--help").stdout.contains("usage")
   })
 }

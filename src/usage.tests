@@ -1,8 +1,27 @@
-// Phrases and ids on the command line, which can hold any bytes.
+// Mistakes on the command line, and its phrases and ids, which can hold any bytes.
 import system
-import server/scenarios { CommandResult, run_command }
+import server/scenarios { run_command }
 import ./builder { Id }
-import ./commands { add, found, line, ok, refusal, with_index }
+import ./commands { add, add_four_batches, found, line, ok, refusal, with_index }
+
+test "an option's number may be huge, but not 0" with scenarios {
+  with_index(() => {
+    add_four_batches()
+    huge = Int.max_value()
+    expect ok("merge --steps {huge} --step-bytes {huge}") == "merged 1, 2, 3, 4 into 5\n"
+    expect ok("search delta -n {huge} --context {Size.largest()}").lines().size == 2
+    expect refusal("ix merge {each("--steps", "--step-bytes")} 0").contains("at least 1")
+  })
+}
+
+test "mistakes are explained" with scenarios {
+  with_index(() => {
+    expect refusal("typo add -") == "typo isn't an index. To make one, use `create`"
+    expect refusal("ix add tuesday") == "tuesday: no such file or folder"
+    expect refusal("ix search ...") == "the phrase has no words in it"
+    expect run_command("--help").stdout.contains("usage")
+  })
+}
 
 fn add_filings() {
   expect add([
@@ -30,18 +49,6 @@ test "a valid phrase is searched, even with U+FFFD in it" with scenarios {
     add_filings()
     expect ok("search '5 µm gap'") == "US1\t2\ta «5 µm gap»\n"
     expect ok("search W\u{fffd}rmetauscher") == "US4\t4\tEin «W\u{fffd}rmetauscher»\n"
-
-    statuses = line("US3", status: "withdrawn")
-      + line("US5", status: "withdrawn")
-      + line("US3", status: "active")
-    expect ok("add -", statuses) == "0 new, 1 amended, 1 withdrawn\n"
-    expect run_command("ix add -", input: line("US5", "Der Wärmetauscher", status: "active"))
-      == CommandResult {
-        stdout: "0 new, 0 amended\n",
-        stderr: "patents: left out US5, which was withdrawn\n",
-      }
-
-    expect ok("search Wärmetauscher") == "US3\t0\t«Wärmetauscher»\n"
   })
 }
 
