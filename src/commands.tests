@@ -91,3 +91,17 @@ pub fn everything_in(path: Path) -> Map<Text, List<u8>?> {
 pub fn merge_as_far_as(word: Str) {
   while not ok("merge --all --steps 1 --step-bytes 1").ends_with("after the word \"{word}\"\n") {}
 }
+
+// The changes that generated histories make, after `add_four_batches`.
+pub table Action | arguments: Str {
+  add            | "add -"
+  withdraw       | "withdraw US4"
+  merge          | "merge --all"
+  small_step     | "merge --all --steps 1 --step-bytes 1"
+  large_step     | "merge --all --steps 1 --step-bytes 60"
+}
+
+// Returns the exit code.
+pub fn Action.run_on(self, index: Str) -> Int {
+  run_command("{index} {@arguments}", input: line("US2", "beta {index}")).exit_code
+}

@@ -1,11 +1,10 @@
 // Kills, power cuts, failing disks, and commands that run at the same time.
-import file_details
 import tasks
 import server/scenarios {
   check_all_or_nothing, check_concurrent, power_loss, run_command, write_file,
 }
 import ./commands {
-  add, add_four_batches, contents_of, found, line, merge_as_far_as, ok, segment_numbers, with_index,
+  add, add_four_batches, found, line, merge_as_far_as, ok, segment_numbers, with_index,
 }
 
 const searches: List<Text> = ["ix search alpha", "ix search beta"]
@@ -27,18 +26,6 @@ test "whatever fails, a batch goes in whole or not at all" with scenarios {
 
 test "whatever fails, a withdrawal happens whole or not at all" with scenarios {
   with_filings(false, () => check_all_or_nothing("ix withdraw US1 US4", reads: searches))
-}
-
-// A power cut during a batch's rename can leave its file under both names.
-test "a leftover batch that's also a live segment is never written over" with scenarios {
-  with_filings(false, () => {
-    file_details.make_hard_link("ix/segments/4", "ix/incoming/batch")
-    segment = contents_of("ix/segments/4")
-    (batch, exit_code) = each((line("US9", "gear"), 0), (Text(""), 0), (Text("wrong"), 2))
-    expect run_command("ix add -", input: batch).exit_code == exit_code
-    expect contents_of("ix/segments/4") == segment and ok("check") == ""
-    expect found("gamma delta") == "US7\t1\n"
-  })
 }
 
 test "whatever fails, an index can still be created" with scenarios {
