@@ -2,14 +2,9 @@
 # Runs the built program on a great many documents, dates and statuses, a very long document, a
 # very long word and a very long run of symbols.
 set -eu
-
-expect_equal() {
-  [ "$1" = "$2" ] || { echo "expected '$2', but got '$1'"; exit 1; }
-}
+. "$(dirname "$0")/helpers.sh"
 
 repeat() { yes "$1" | head -n "$2" | tr -d '\n'; }
-
-count() { "$PROGRAM" ix search --count "$1" | tr '\t' ' '; }
 
 check_searches() {
   expect_equal "$("$PROGRAM" ix search gear -c --prior-to T1100 | wc -l)" 49999

@@ -1,10 +1,7 @@
 #!/bin/sh
 # Runs the built program on more segments than it may open at once, and while its locks are held.
 set -eu
-
-expect_equal() {
-  [ "$1" = "$2" ] || { echo "expected '$2', but got '$1'"; exit 1; }
-}
+. "$(dirname "$0")/helpers.sh"
 
 with_few_files() { (ulimit -n 40; "$PROGRAM" ix "$@"); }
 

@@ -1,15 +1,11 @@
 #!/bin/sh
 # Runs README.md's script for moving an old index to the new rules.
 set -eu
-
-expect_equal() {
-  [ "$1" = "$2" ] || { echo "expected '$2', but got '$1'"; exit 1; }
-}
+. "$(dirname "$0")/helpers.sh"
 
 document() { printf '{"id": "%s", "text": "%s"}\n' "$1" "$2"; }
 dated() { printf '{"id": "%s", "date": "%s"}\n' "$1" "$2"; }
 stated() { printf '{"id": "%s", "status": "%s"}\n' "$1" "$2"; }
-count() { ./patents ix search --count "$1" | tr '\t' ' '; }
 
 sed -n '/^### Moving/,/^```$/p' "$(dirname "$0")/../README.md" | sed '1,/^```sh$/d; $d' > move.sh
 ln -s "$PROGRAM" patents
