@@ -1,56 +1,74 @@
 # patents
 
-Exact phrase search over patent filings, for Linux. Each batch of new or amended texts becomes a
-segment, a file that never changes. A manifest lists the segments and notes their documents' dates,
-and which have been replaced or withdrawn. Merges join segments of similar size, in steps that
-survive a kill or a power cut. Searches, batches and withdrawals all carry on during a merge.
+`patents` is a Linux program that lets patent examiners search earlier filings for an exact phrase,
+while new and amended texts arrive every day. A search sees only the latest text of each filing, and
+never one that has been withdrawn. The rules that decide which texts count are
+[proved](#whats-proved). Reading and writing the files, splitting text into words and surviving a
+crash are [only tested](#whats-tested).
 
-## Using it
-Build it with `stet build -o patents`. A batch is a file, or `-` for standard input, with a JSON
-object on each line that has an `id`, and at least one of a `text`, a [`date`](#dates) and a
-[`status`](#statuses). A known id amends that document.
+## An example
+Build the program with `stet build -o patents`. Then make an index in the folder `ix`, and file two
+days' texts. Each day's file is called a *batch*.
 
     $ ./patents ix create
-    $ echo '{"id": "US1", "text": "A finned heat sink cools the lamp."}' | ./patents ix add -
+    $ echo '{"id": "US1", "date": "2015-03-09", "text": "A finned heat sink cools the lamp."}' > mon
+    $ echo '{"id": "US2", "date": "2019-05-01", "text": "The Heat-Sink is copper."}' >> mon
+    $ ./patents ix add mon
+    2 new, 0 amended
+    $ echo '{"id": "US3", "date": "2021-02-01", "text": "We claim a heat sink and a fan."}' > tue
+    $ ./patents ix add tue
     1 new, 0 amended
-    $ echo '{"id": "US2", "text": "The Heat-Sink is copper."}' | ./patents ix add -
-    1 new, 0 amended
-    $ ./patents ix search 'heat sink' --context 2
-    US1	9	A finned «heat sink» cools the…
-    US2	4	The «Heat-Sink» is copper.
-    $ ./patents ix withdraw US2
-    $ ./patents ix merge --all --steps 7 --step-bytes 1
-    paused 1, 2 into 3 after the word "heat"
-    $ ./patents ix merge
-    resuming 1, 2 into 3 after the word "heat"
-    merged 1, 2 into 3
-    $ ./patents ix search 'heat sink' --count
-    US1	1
 
-| Command | What it does |
-|-|-|
-| `create` | Makes an empty index in a new or empty folder |
-| `add FILE` | Commits a batch, whole or not at all |
-| `withdraw ID...` | Takes documents out for good |
-| `search PHRASE` | Prints each match's id, byte offset and passage, in order of id. `--count` prints a line for each document, `--limit N` stops after N documents, and `--context N` sets the words on each side. The options for [dates](#dates) are below |
-| `show ID` | Prints a document's latest text. `--date` prints its date, or `undated`, instead |
-| `merge` | Resumes an interrupted merge, and merges segments of similar size. Run it after each day's batches. `--all` leaves one segment, `--steps N` pauses early, and `--step-bytes N` sets how often it saves (32 MiB). It's safe to kill |
-| `status` | Lists the segments, and any unfinished merge |
-| `check` | Reads every segment against its checksums, and names each that's damaged or missing |
+An examiner who has the application US3 looks for its prior art, which is what was filed before it.
+Each line gives a filing's id, its date, the byte at which the match begins, and the passage.
+
+    $ ./patents ix search 'heat sink' --prior-to US3
+    US1	2015-03-09	9	A finned «heat sink» cools the lamp.
+    US2	2019-05-01	4	The «Heat-Sink» is copper.
+
+Each batch's texts are kept in a *segment*, a file that never changes. A merge joins segments, which
+keeps searches quick and changes none of their results. Here US2 is withdrawn, and it stays out after
+the merge.
+
+    $ ./patents ix withdraw US2
+    $ ./patents ix merge --all
+    merged 1, 2 into 3
+    $ ./patents ix search 'heat sink' --prior-to US3
+    US1	2015-03-09	9	A finned «heat sink» cools the lamp.
+
+## Commands
+Every command has the form `patents INDEX COMMAND`.
+
+- `create` makes an empty index in a new or empty folder.
+- `add FILE` commits a batch, whole or not at all. FILE may be `-`, for standard input.
+- `withdraw ID...` takes documents out for good.
+- `search PHRASE` prints each match's id, byte offset and passage, in order of id. `--count` prints a
+  line for each document, `--limit N` stops after N documents, and `--context N` sets how many words
+  are shown on each side. The options for [dates](#dates) are below.
+- `show ID` prints a document's latest text. With `--date`, it prints its date, or `undated`.
+- `merge` resumes an interrupted merge, and merges segments of similar size. Run it after each day's
+  batches. `--all` leaves one segment, `--steps N` pauses early, and `--step-bytes N` sets how often
+  it saves its progress (32 MiB). It survives a kill or a power cut, and searches, batches and
+  withdrawals all carry on meanwhile.
+- `status` lists the segments, and any unfinished merge.
+- `check` reads every segment against its checksums, and names each that's damaged or missing.
 
 Put `--` before a phrase or an id that begins with a hyphen. One that isn't UTF-8 is an error.
-
-Batches commit in the order that their `add` commands started, and two that start at the same moment
-go in either order. One that's refused or killed holds nobody up. No other command waits for a slow
-feed.
 
 The exit code is 1 if `search` or `show` finds nothing, and 2 for an error. It's 141 if the output's
 pipe is closed, and 101 if `add`, `merge` or `status` can't print its report. A batch has been
 committed even so.
 
-On four cores, a batch of 8,000 generated filings (300 MB) takes 3 s and 370 MB of memory. Merging
-four of those takes 6 s and a few MB. Counting a phrase's matches in them takes 0.06 s, or 0.3 s for
-the two commonest words. The index is about 1.4 times the size of its texts.
+## Batches
+A batch has a JSON object on each line, with an `id`, and at least one of a `text`, a
+[`date`](#dates) and a [`status`](#statuses). A line with a known id amends that document.
+
+Batches commit in the order that their `add` commands started, and two that start at the same moment
+go in either order. One that's refused or killed holds nobody up. No other command waits for a slow
+feed.
+
+A change is committed by replacing the *manifest*, a file that lists the segments, their documents'
+dates, and which texts have been replaced or withdrawn.
 
 ## Dates
 A line's `date` sets or corrects the document's filing date. It has to be a real day in the years
@@ -58,13 +76,13 @@ A line's `date` sets or corrects the document's filing date. It has to be a real
 document's date. A line with no text changes only the date, which is how to date filings that are
 already indexed. Its id has to be in the index, or on an earlier line.
 
-    $ echo '{"id": "US1", "date": "2019-05-01"}' | ./patents ix add -
+    $ echo '{"id": "US1", "date": "2015-09-03"}' | ./patents ix add -
     0 new, 1 amended
-    $ echo '{"id": "US3", "text": "An old heat sink."}' | ./patents ix add -
+    $ echo '{"id": "US4", "text": "An old heat sink."}' | ./patents ix add -
     1 new, 0 amended
     $ ./patents ix search 'heat sink' --before 2020-01-01 --count
-    US1	2019-05-01	1
-    US3	undated	1
+    US1	2015-09-03	1
+    US4	undated	1
 
 | Option of `search` | Keeps documents that are dated |
 |-|-|
@@ -80,19 +98,16 @@ line has the date after the id, and `--limit` takes the first documents of that 
 Any index takes dates as it is, even during a merge. From its first date on, earlier programs refuse
 it, so update every copy of the program first.
 
-Dates are in the manifest, at 4 bytes for each document. For each million, that adds 5 ms to a
-search and 15 ms to a change. Ordering by date adds 0.3 s for each million documents that match.
-
 ## Statuses
 A line's `status` is `active` or `withdrawn`, and anything else refuses the batch. `withdrawn` takes
 the document out for good, as `withdraw` does. A line with no status leaves that as it is, and an
 id's last status in a batch is the one that counts. A line with no text needs an id that's in the
 index, or on an earlier line.
 
-    $ echo '{"id": "US3", "status": "withdrawn"}' | ./patents ix add -
+    $ echo '{"id": "US4", "status": "withdrawn"}' | ./patents ix add -
     0 new, 0 amended, 1 withdrawn
-    $ echo '{"id": "US3", "status": "active"}' | ./patents ix add -
-    patents: left out US3, which was withdrawn
+    $ echo '{"id": "US4", "status": "active"}' | ./patents ix add -
+    patents: left out US4, which was withdrawn
     0 new, 0 amended
 
 **`active` doesn't bring back a document that an earlier batch or `withdraw` took out.** Its id is
@@ -102,7 +117,9 @@ An id that the batch takes out counts only as withdrawn, even if it's new, and w
 isn't counted. `active` alone counts as an amendment. Any index takes statuses as it is, even during
 a merge, and they don't change its format.
 
-## Symbols
+## Words and symbols
+A phrase matches whole words, and case and punctuation don't count.
+
 A new index reads each character of a text or a phrase as its Unicode compatibility form (NFKC). So
 "5mm thick" finds "5㎜ thick", "80 °C for" finds "80℃for", "1 1/2" finds "1½", and "金属" finds
 "⾦属" from a PDF, and each works the other way round. ™, ℠ and Ⓐ to ⓩ are punctuation. Passages,
@@ -111,54 +128,6 @@ offsets and `show` keep to the text as it was filed.
 Look-alikes that have no compatibility form still differ, so "長" misses "⻑". Also, a symbol ends
 its word, so "㎏f" misses "kgf", and "㎝²" is "cm 2", unlike "cm²" and "㎠", which are "cm2". The
 trademark signs 🅪, 🅫 and 🅬 are spelled out, so "Teflon🅪" is "teflonmc", which "Teflon" misses.
-
-`head -n 1 ix/manifest` tells which rules an index has:
-
-| First line | Rules |
-|-|-|
-| `patents index 2`, or `4` if it holds dates | The ones above |
-| `patents index 1`, or `3` if it holds dates | The old ones, by which ℃, ㎜ and ⾦ are punctuation. Later batches and merges keep them |
-| Another number | Unknown to this program, which says so and changes nothing. Use a newer one |
-
-### Moving an old index to the new rules
-Build a new index from the batches, and **repeat those withdrawals that were made by `withdraw`
-before anyone searches it**. Stop adding, withdrawing and merging first. This script takes every
-batch that was committed, **including those that only gave dates or statuses**, in the order that
-they were, since the last text and the last date win. It learns the withdrawn ids, however they were
-withdrawn, by adding the batches to a scratch copy of the old index, which names each one that it
-leaves out.
-
-```sh
-set -e
-index=$(realpath -e ix)
-move=$(dirname "$index")/move
-mkdir "$move"
-trap '[ -e "$index" ] || mv -T "$move/old" "$index"; [ -e "$move/old" ] || rm -rf "$move"' EXIT
-cp -al "$index" "$move/scratch"
-./patents "$move/new" create
-touch "$move/left-out"
-for batch in "$@"; do
-  ./patents "$move/new" add "$batch"
-  ./patents "$move/scratch" add "$batch" 2>> "$move/left-out" ||
-    { tail -n 1 "$move/left-out" >&2; exit 1; }
-done
-sed -n 's/^patents: left out \(.*\), which was withdrawn$/\1/p' "$move/left-out" > "$move/withdrawn"
-xargs -r -d '\n' -a "$move/withdrawn" ./patents "$move/new" withdraw --
-./patents "$move/new" merge --all
-counts() { ./patents "$1" status | head -n 1; }
-[ "$(counts "$move/new")" = "$(counts ix)" ] || { echo 'The indexes differ' >&2; exit 1; }
-mv -T "$index" "$move/old"
-mv -T "$move/new" "$index"
-```
-
-It replaces ix only if both have the same numbers of live and withdrawn documents, and otherwise
-changes nothing. That can't notice a missing batch that only amended texts or dates. If ix is a
-symbolic link, it replaces the real folder, and the link still works. The old index is left in
-move/, beside the real folder. Remove that afterwards, and take a new backup.
-
-If any of the batches are gone, give the script one batch in place of them all. It needs a line for
-each id that was ever filed, with the text that `show ID` prints and the date that `show ID --date`
-prints. Leave the date out if that's `undated`. A withdrawn id gets an empty text and no date.
 
 ## Backups
 Damage is reported but not repaired, so keep a backup. Save the two scripts below as files, and run
@@ -229,6 +198,66 @@ untouched, says that the index was replaced, and exits with 2. Repeat those, in 
 
 Don't restore just a manifest, or copy a backup over the files of an index that's in use.
 
+## Old indexes
+An index keeps the rules for words that it was made with. To see which it has, run
+`head -n 1 ix/manifest`.
+
+| First line | Rules |
+|-|-|
+| `patents index 2`, or `4` if it holds dates | The new ones, [above](#words-and-symbols) |
+| `patents index 1`, or `3` if it holds dates | The old ones, by which ℃, ㎜ and ⾦ are punctuation. Later batches and merges keep them |
+| Another number | Unknown to this program, which says so and changes nothing. Use a newer one |
+
+### Moving an old index to the new rules
+Build a new index from the batches, and **repeat those withdrawals that were made by `withdraw`
+before anyone searches it**. Stop adding, withdrawing and merging first. Save the script below,
+and run it with `sh` in the folder that has `patents` and `ix`.
+
+Its arguments are every batch that was committed, **including those that only gave dates or
+statuses**, in the order that they were, since the last text and the last date win. It learns the
+withdrawn ids, however they were withdrawn, by adding the batches to a scratch copy of the old
+index, which names each one that it leaves out.
+
+```sh
+set -e
+index=$(realpath -e ix)
+move=$(dirname "$index")/move
+mkdir "$move"
+trap '[ -e "$index" ] || mv -T "$move/old" "$index"; [ -e "$move/old" ] || rm -rf "$move"' EXIT
+cp -al "$index" "$move/scratch"
+./patents "$move/new" create
+touch "$move/left-out"
+for batch in "$@"; do
+  ./patents "$move/new" add "$batch"
+  ./patents "$move/scratch" add "$batch" 2>> "$move/left-out" ||
+    { tail -n 1 "$move/left-out" >&2; exit 1; }
+done
+sed -n 's/^patents: left out \(.*\), which was withdrawn$/\1/p' "$move/left-out" > "$move/withdrawn"
+xargs -r -d '\n' -a "$move/withdrawn" ./patents "$move/new" withdraw --
+./patents "$move/new" merge --all
+counts() { ./patents "$1" status | head -n 1; }
+[ "$(counts "$move/new")" = "$(counts ix)" ] || { echo 'The indexes differ' >&2; exit 1; }
+mv -T "$index" "$move/old"
+mv -T "$move/new" "$index"
+```
+
+It replaces ix only if both have the same numbers of live and withdrawn documents, and otherwise
+changes nothing. That can't notice a missing batch that only amended texts or dates. If ix is a
+symbolic link, it replaces the real folder, and the link still works. The old index is left in
+move/, beside the real folder. Remove that afterwards, and take a new backup.
+
+If any of the batches are gone, give the script one batch in place of them all. It needs a line for
+each id that was ever filed, with the text that `show ID` prints and the date that `show ID --date`
+prints. Leave the date out if that's `undated`. A withdrawn id gets an empty text and no date.
+
+## Speed
+On four cores, a batch of 8,000 generated filings (300 MB) takes 3 s and 370 MB of memory. Merging
+four of those takes 6 s and a few MB. Counting a phrase's matches in them takes 0.06 s, or 0.3 s for
+the two commonest words. The index is about 1.4 times the size of its texts.
+
+Dates are in the manifest, at 4 bytes for each document. For each million, that adds 5 ms to a
+search and 15 ms to a change. Ordering by date adds 0.3 s for each million documents that match.
+
 ## What's proved
 A text is *live* until it's replaced or withdrawn. Most of the proofs are about the manifest, which
 records what's live. They can't see inside a file. So it's only tested that a manifest reads back as
@@ -248,8 +277,9 @@ assumptions about ids.
 - No batch, withdrawal or merge marks a replaced text as live again, or reuses a segment's number.
   But a batch that repeats an old text files it anew.
 
-Only tested: reading the command line and a batch's lines, taking each id's last date and status,
-refusing an unknown id, the report, and that `create` keeps an existing index's texts and dates.
+These are only tested: reading the command line and a batch's lines, taking each id's last date and
+status, refusing an unknown id, the report, and that `create` keeps an existing index's texts and
+dates.
 
 **Merges**
 - No step of a merge gives an id a live text, takes one away, or changes its date.
@@ -257,8 +287,8 @@ refusing an unknown id, the report, and that `create` keeps an existing index's 
   is live just if its original still was. So what was replaced or withdrawn meanwhile doesn't return.
 - A merge syncs its output before it saves its progress, and checks it before putting it to use.
 
-Only tested: that all of the work is in the file by the time of that sync, that the check notices
-damage, and that searches print the same after a merge.
+These are only tested: that all of the work is in the file by the time of that sync, that the check
+notices damage, and that searches print the same after a merge.
 
 **Searches**
 - A search finds only live texts, so it lists no withdrawn document, and none twice. `show` also
@@ -270,9 +300,9 @@ damage, and that searches print the same after a merge.
 - No command changes which rules for words an index has. Batches, phrases and passages are all
   handed that index's rules.
 
-Only tested: splitting text into words by those rules, that a search misses no document, that the
-options turn the date filter on with the right dates, that ties go by id, that `--limit` comes last,
-that `show` picks the right id, and what's printed.
+These are only tested: splitting text into words by those rules, that a search misses no document,
+that the options turn the date filter on with the right dates, that ties go by id, that `--limit`
+comes last, that `show` picks the right id, and what's printed.
 
 **Files**
 - A batch is written only to a file that it has just made.
@@ -283,8 +313,8 @@ that `show` picks the right id, and what's printed.
 - `search`, `show`, `status` and `check` change no file. That proof leaves out the few lines that
   start every command.
 
-Only tested: that a segment's number leads to the right file, when it's written or removed, that a
-command opens its folders just once, and that it notices a restore.
+These are only tested: that a segment's number leads to the right file, when it's written or
+removed, that a command opens its folders just once, and that it notices a restore.
 
 ## What's tested
 - Generated histories of batches, dates, statuses, withdrawals and paused merges give the same
@@ -311,6 +341,7 @@ command opens its folders just once, and that it notices a restore.
   the backup, or leave that alone and say so.
 - Generated queues of slow, refused and killed batches commit just as a plain queue would.
 - Generated phrases and ids are taken as they were typed, or refused if they aren't UTF-8.
+- The examples on this page are run, and have to print just what's shown.
 - The scripts above back up and restore through generated histories, with links and without, and
   beside running writers. Their steps are also failed and killed in turn. They aren't tried with a
   power cut.
@@ -320,3 +351,19 @@ command opens its folders just once, and that it notices a restore.
 
 ## What's checked as it runs
 Checksums on the manifest, and on every block of a segment, are checked at each read.
+
+## Working on the code
+Run `stet prove --thorough`, and then `stet test --thorough --scripts`. NOTES.md has the rules that
+every change has to keep. In src/, each .tests file is named for its subject, and commands.tests and
+samples.tests have the helpers that they share.
+
+| To follow | Start in src/ with |
+|-|-|
+| A command, and what it prints | command_line.stet |
+| A batch or a withdrawal | filing.stet, and then batch.stet, staging.stet and builder.stet |
+| A search | search.stet, and then phrase.stet, period.stet and passage.stet |
+| A merge | merging.stet, and then policy.stet and copier.stet |
+| How a change is committed | store.stet and manifest.stet |
+| How a restore is noticed | restore.stet |
+| What the files hold | formats.stet, segment.stet, tree.stet and words.stet |
+| The claims about every command | main.stet and specs.stet |
