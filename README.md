@@ -258,6 +258,19 @@ the two commonest words. The index is about 1.4 times the size of its texts.
 Dates are in the manifest, at 4 bytes for each document. For each million, that adds 5 ms to a
 search and 15 ms to a change. Ordering by date adds 0.3 s for each million documents that match.
 
+## Limits
+- Some searches miss what a reader would call a match. "LED" misses "LED를", "80℃에서" misses
+  "80°C에서", "ilaç" misses "İLAÇ", and "heat sink" misses "heat sink¹". A word that's broken across
+  lines is missed too.
+- Passages are slow to print for texts that are stored beside a huge one. `--count` isn't slowed.
+- A damaged segment can stop changes to other segments' documents.
+- If the disk fails at the manifest's last sync, a change exits with 2, though it has taken effect.
+- The folder incoming/ belongs to the program. `add` deletes an input named ix/incoming/batch.
+- Permissions aren't always kept. The move script makes a private index readable by all, given the
+  usual umask, and `merge` sets its output's permissions by the umask.
+- The move script fails on a withdrawn id that has a direction mark, such as U+200E. It also takes
+  minutes on thousands of batches.
+
 ## What's proved
 A text is *live* until it's replaced or withdrawn. Most of the proofs are about the manifest, which
 records what's live. They can't see inside a file. So it's only tested that a manifest reads back as
