@@ -67,9 +67,10 @@ These are the ones that neither SPEC.md nor README.md gives.
 
 ### Statuses and withdrawals
 - A batch takes effect at one moment. So "withdrawn" and then "active" in it withdraws nothing, and
-  the texts and dates on both lines are taken. For an id that was withdrawn before the batch, a text,
-  a date or a last "active" is left out, even on a line that says "withdrawn". That id is named once,
-  and isn't counted. An id that the batch takes out, or only withdraws again, isn't named.
+  the texts and dates on both lines are taken. For an id that was withdrawn before the batch, a
+  text, a date or a last "active" is left out, even on a line that says "withdrawn". That id is
+  named once, and isn't counted. An id that the batch takes out, or only withdraws again, isn't
+  named.
 - `withdraw` fails for an id that was never filed, and withdraws none of the others. Withdrawing one
   twice succeeds.
 - A withdrawn text may stay readable on disk until its segment is merged.
@@ -101,5 +102,5 @@ These are the ones that neither SPEC.md nor README.md gives.
 - If another folder is put in the index's place, a running change, even `create`, fails as rule 15
   says, and may or may not be in the folder that was moved away. A search answers from the folder
   that it began with, or fails in the same way if that's been removed. A backup that's copied into
-  the index's own folder is noticed only if it displaces what a running `add` or `merge` has written,
-  or has the other rules for words. Otherwise the change goes into it.
+  the index's own folder is noticed only if it displaces what a running `add` or `merge` has
+  written, or has the other rules for words. Otherwise the change goes into it.

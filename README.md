@@ -27,8 +27,8 @@ Each line gives a filing's id, its date, the byte at which the match begins, and
     US2	2019-05-01	4	The «Heat-Sink» is copper.
 
 Each batch's texts are kept in a *segment*, a file that never changes. A merge joins segments, which
-keeps searches quick and changes none of their results. Here US2 is withdrawn, and it stays out after
-the merge.
+keeps searches quick and changes none of their results. Here US2 is withdrawn, and it stays out
+after the merge.
 
     $ ./patents ix withdraw US2
     $ ./patents ix merge --all
@@ -42,9 +42,9 @@ Every command has the form `patents INDEX COMMAND`.
 - `create` makes an empty index in a new or empty folder.
 - `add FILE` commits a batch, whole or not at all. FILE may be `-`, for standard input.
 - `withdraw ID...` takes documents out for good.
-- `search PHRASE` prints each match's id, byte offset and passage, in order of id. `--count` prints a
-  line for each document, `--limit N` stops after N documents, and `--context N` sets how many words
-  are shown on each side. The options for [dates](#dates) are below.
+- `search PHRASE` prints each match's id, byte offset and passage, in order of id. `--count` prints
+  a line for each document, `--limit N` stops after N documents, and `--context N` sets how many
+  words are shown on each side. The options for [dates](#dates) are below.
 - `show ID` prints a document's latest text. With `--date`, it prints its date, or `undated`.
 - `merge` resumes an interrupted merge, and merges segments of similar size. Run it after each day's
   batches. `--all` leaves one segment, `--steps N` pauses early, and `--step-bytes N` sets how often
@@ -118,7 +118,7 @@ isn't counted. `active` alone counts as an amendment. Any index takes statuses a
 a merge, and they don't change its format.
 
 ## Words and symbols
-A phrase matches whole words, and case and punctuation don't count.
+A phrase matches whole words, whatever their case, and whatever punctuation is between them.
 
 A new index reads each character of a text or a phrase as its Unicode compatibility form (NFKC). So
 "5mm thick" finds "5㎜ thick", "80 °C for" finds "80℃for", "1 1/2" finds "1½", and "金属" finds
@@ -214,7 +214,7 @@ before anyone searches it**. Stop adding, withdrawing and merging first. Save th
 and run it with `sh` in the folder that has `patents` and `ix`.
 
 Its arguments are every batch that was committed, **including those that only gave dates or
-statuses**, in the order that they were, since the last text and the last date win. It learns the
+statuses**, in their original order, since the last text and the last date win. It learns the
 withdrawn ids, however they were withdrawn, by adding the batches to a scratch copy of the old
 index, which names each one that it leaves out.
 
@@ -297,7 +297,8 @@ dates.
 **Merges**
 - No step of a merge gives an id a live text, takes one away, or changes its date.
 - A merge plans one copy of each live text in the segments that it joins. When it finishes, a copy
-  is live just if its original still was. So what was replaced or withdrawn meanwhile doesn't return.
+  is live just if its original still was. So what was replaced or withdrawn meanwhile doesn't
+  return.
 - A merge syncs its output before it saves its progress, and checks it before putting it to use.
 
 These are only tested: that all of the work is in the file by the time of that sync, that the check
